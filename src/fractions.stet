@@ -1,0 +1,94 @@
+// Exact fractions of any size, for coefficients.
+import big { Integer, Nat }
+import system
+
+// Fractions are kept in lowest terms, so `==` compares their values.
+pub type Fraction { pub readonly numerator: Integer, pub readonly denominator: Integer }
+  claim @denominator.value() > 0
+
+// Says that a fraction is worth `numerator / denominator`.
+pub spec fn Fraction.is_ratio(self, numerator: Int, denominator: Int) -> Bool {
+  @numerator.value() * denominator == numerator * @denominator.value()
+}
+
+pub fn Fraction.whole(number: Int) -> Fraction {
+  claim result.is_ratio(number, 1)
+
+  Fraction { numerator: Integer.from_int(number), denominator: Integer.from_int(1) }
+}
+
+// Reads digits with an optional decimal point between them, such as "12" or "0.25".
+pub fn Fraction.parse_decimal(text: Str) -> Fraction? {
+  (whole_digits, after_point) = text.cut('.')
+  if whole_digits.is_empty() or after_point == "" { return none }
+
+  decimals = after_point else ""
+  digits = try Nat.parse_decimal("{whole_digits}{decimals}", system.no_limit)
+  in_lowest_terms(digits.to_integer(), Integer.from_int(10).pow(decimals.size))
+}
+
+pub fn Fraction.is_zero(self) -> Bool {
+  claim result == @is_ratio(0, 1)
+
+  @numerator.is_zero()
+}
+
+pub fn Fraction.is_negative(self) -> Bool { @numerator.negative }
+
+pub fn Fraction.negated(self) -> Fraction {
+  claim result.is_ratio(-@numerator.value(), @denominator.value())
+
+  Fraction { numerator: @numerator.neg(), denominator: @denominator }
+}
+
+pub fn Fraction.plus(self, other: Fraction) -> Fraction {
+  claim result.is_ratio(
+    @numerator.value() * other.denominator.value() + other.numerator.value() * @denominator.value(),
+    @denominator.value() * other.denominator.value(),
+  )
+
+  in_lowest_terms(
+    @numerator.mul(other.denominator).add(other.numerator.mul(@denominator)),
+    @denominator.mul(other.denominator),
+  )
+}
+
+// Returns none unless the divisor is above zero.
+pub fn Fraction.divided_by(self, divisor: Fraction) -> Fraction? {
+  claim (result is not none) == (divisor.numerator.value() > 0)
+  claim if result is some(quotient) {
+    quotient.is_ratio(
+      @numerator.value() * divisor.denominator.value(),
+      @denominator.value() * divisor.numerator.value(),
+    )
+  }
+
+  if divisor.is_zero() or divisor.is_negative() { return none }
+  in_lowest_terms(@numerator.mul(divisor.denominator), @denominator.mul(divisor.numerator))
+}
+
+// Writes the fraction without its sign, as in "3" or "2/3".
+pub fn Fraction.magnitude_text(self) -> Text {
+  magnitude = @numerator.magnitude
+  if @denominator.to_int() == 1 { "{magnitude}" } else { "{magnitude}/{@denominator}" }
+}
+
+fn in_lowest_terms(numerator: Integer, denominator: Integer) -> Fraction {
+  proved require denominator.value() > 0
+  claim result.is_ratio(numerator.value(), denominator.value())
+
+  common = numerator.magnitude.gcd(denominator.magnitude).to_integer()
+  Fraction {
+    numerator: divide_exactly(numerator, common),
+    denominator: divide_exactly(denominator, common),
+  }
+}
+
+// The library's gcd isn't proved, so this checks that nothing is left over.
+fn divide_exactly(number: Integer, divisor: Integer) -> Integer {
+  claim result.value() * divisor.value() == number.value()
+
+  division = number.div_rem_truncated(divisor) else panic("a common divisor is zero")
+  if not division.remainder.is_zero() { panic("a common divisor leaves a remainder") }
+  division.quotient
+}
