@@ -1,0 +1,27 @@
+// What an expression is made of: indices, factors and terms.
+import ./fractions { Fraction }
+
+// The name of an index, such as i, μ or j''.
+pub data Letter { primes: Size = 0, base: Char }
+
+// Every plain letter comes before any primed one.
+Letter is Ordered
+
+pub table Height | mark: Str {
+  up             | "^"
+  down           | "_"
+}
+
+// A number picks one component, as in v^1. It's never free or summed.
+pub type Label = component(Size) | letter(Letter)
+
+pub data Index { height: Height, label: Label }
+
+// One tensor with its indices, such as A^i_j. A scalar has none.
+pub data Factor { name: Text, indices: List<Index> }
+
+pub data Term { coefficient: Fraction, factors: List<Factor> }
+
+pub fn Index.letter(self) -> Letter? {
+  if @label is :letter(letter) { letter } else { none }
+}
