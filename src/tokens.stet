@@ -1,0 +1,166 @@
+// Reads the pieces of a term: numbers, tensors and their indices.
+import scan { Scanner }
+import ./fractions { Fraction }
+import ./greek
+import ./mistakes { Mistake }
+import ./terms { Factor, Height, Index, Label, Letter }
+
+const spaces = ascii_set(" \t\r")
+const digits = ascii_set("0123456789")
+const digits_and_point = ascii_set("0123456789.")
+const digits_and_prime = ascii_set("0123456789'")
+const latin_letters = ascii_set_where(byte => byte.is_letter())
+
+// Skips spaces and a comment, but not the end of the line.
+pub fn skip_spaces(edit input: Scanner) {
+  input.skip_while(spaces)
+  if input.eat("#") { _ = input.eat_until('\n') }
+}
+
+// Describes what comes next, and what should have.
+pub fn unexpected(input: Scanner, expected: Str) -> Mistake {
+  found: Text = match input.peek() {
+    none | some('\n' | '\r') => "the end of the line"
+    some(char) if char is ' '..='~' or greek.is_letter(char) => "'{char}'"
+    some(char) => "U+{Int(char).hex(4).upper_ascii()}"
+  }
+
+  Mistake { offset: input.offset(), message: "expected {expected}, but found {found}" }
+}
+
+pub fn is_at_digit(input: Scanner) -> Bool { input.peek() is some('0'..='9') }
+
+pub fn is_at_letter(input: Scanner) -> Bool {
+  next = input.peek() else return false
+  next is 'a'..='z' | 'A'..='Z' | '\\' or greek.is_letter(next)
+}
+
+// Reads a coefficient, such as 3, 0.25 or 2/3.
+pub fn read_coefficient(edit input: Scanner) -> Fraction {
+  numerator = read_decimal(edit input)
+  skip_spaces(edit input)
+  if not input.eat("/") { return numerator }
+
+  skip_spaces(edit input)
+  offset = input.offset()
+  denominator = read_decimal(edit input)
+  numerator.divided_by(denominator) else fail Mistake { offset, message: "can't divide by zero" }
+}
+
+fn read_decimal(edit input: Scanner) -> Fraction {
+  if not is_at_digit(input) { fail unexpected(input, "a number") }
+
+  offset = input.offset()
+  number = Fraction.parse_decimal(input.eat_while(digits_and_point))
+  if number is some(exact) and not is_at_exponent(input) { return exact }
+  fail Mistake { offset, message: "write a number in one of the forms 3, 0.25 and 2/3" }
+}
+
+// Without this test, 1e-3 would be read as the sum e - 3.
+fn is_at_exponent(input: Scanner) -> Bool {
+  input.rest.bytes is ['e' | 'E', '0'..='9', ..] | ['e' | 'E', '+' | '-', '0'..='9', ..]
+}
+
+// Reads a tensor and its indices, such as R^i_{jkl}.
+pub fn read_factor(edit input: Scanner) -> Factor {
+  if not is_at_letter(input) { fail unexpected(input, "a tensor") }
+
+  name = read_letters(edit input) + input.eat_while(digits_and_prime)
+  var indices = List<Index>()
+  loop {
+    _ = input.eat("\{}")  // LaTeX staggers indices with this, as in A^i{}_j.
+    height = Height.all.first_where(height => input.rest.starts_with(height.mark)) else break
+    _ = input.eat(height.mark)
+    labels = if input.eat("\{") { read_braced(edit input) } else { read_bare(edit input) }
+    for label in labels { indices.push(Index { height, label }) }
+  }
+
+  Factor { name, indices }
+}
+
+fn read_braced(edit input: Scanner) -> List<Label> {
+  labels = read_spaced_labels(edit input)
+  if not input.eat("}") { fail unexpected(input, "an index or '}'") }
+  labels
+}
+
+// Reads one or more indices, which may have spaces between them.
+pub fn read_spaced_labels(edit input: Scanner) -> List<Label> {
+  var labels = List<Label>()
+  skip_spaces(edit input)
+  while labels.is_empty() or is_at_label(input) {
+    labels.append(read_labels(edit input))
+    skip_spaces(edit input)
+  }
+
+  labels
+}
+
+fn read_bare(edit input: Scanner) -> List<Label> {
+  offset = input.offset()
+  labels = read_labels(edit input)
+
+  // In A^iB_i, the B is more likely a second tensor than a second index.
+  if labels[1..].any(is_capital) and not is_capital(labels[0]) {
+    fail Mistake { offset, message: "put a space before the next tensor, or indices in braces" }
+  }
+
+  labels
+}
+
+fn is_capital(label: Label) -> Bool {
+  label is :letter(letter) and letter.base is 'A'..='Z' | 'Α'..='Ω'
+}
+
+fn is_at_label(input: Scanner) -> Bool {
+  is_at_letter(input) or is_at_digit(input) or input.peek() == '('
+}
+
+// Reads one or more indices that have nothing between them.
+fn read_labels(edit input: Scanner) -> List<Label> {
+  if not is_at_label(input) { fail unexpected(input, "an index") }
+
+  var labels = List<Label>()
+  while is_at_label(input) {
+    if is_at_letter(input) {
+      var letters = read_letters(edit input).char_list().map(base => Letter { base })
+      letters[letters.size - 1].primes = input.eat_while("'").size
+      for letter in letters { labels.push(:letter(letter)) }
+    } else {
+      labels.push(:component(read_component(edit input)))
+    }
+  }
+
+  labels
+}
+
+// Reads one digit, or a longer number in parentheses.
+fn read_component(edit input: Scanner) -> Size {
+  offset = input.offset()
+  if not input.eat("(") {
+    digit = input.next()?.to_digit(10) else panic("a component starts with a digit or '('")
+    return Size(digit)
+  }
+
+  if not is_at_digit(input) { fail unexpected(input, "a component's number") }
+  number = input.eat_while(digits).to_int()
+  if not input.eat(")") { fail unexpected(input, "')'") }
+  if number is some(fits) and Size.of(fits) is some(component) { return component }
+  fail Mistake { offset, message: "this component's number is too large" }
+}
+
+// Reads a word of Latin letters, or one Greek letter, which may be spelled μ, mu or \mu.
+fn read_letters(edit input: Scanner) -> Text {
+  offset = input.offset()
+  has_backslash = input.eat("\\")
+  word = input.eat_while(latin_letters)
+  if greek.letter_named(word) is some(letter) { return "{letter}" }
+  if has_backslash {
+    fail Mistake { offset, message: "\\{word} isn't a Greek letter" }
+  }
+
+  if not word.is_empty() { return word }
+
+  letter = input.next() else panic("the input is at a letter")
+  "{letter}"
+}

@@ -1,0 +1,53 @@
+import scan
+import ./printing
+import ./terms { Term }
+
+// Reads a factor, and writes it back.
+fn reread(text: Str) -> Text {
+  var input = scan.new(text)
+  factor = read_factor(edit input)
+  expect input.is_at_end()
+  printing.sum_text([Term { coefficient: Fraction.whole(1), factors: [factor] }])
+}
+
+fn coefficient(text: Str) -> Text {
+  var input = scan.new(text)
+  read_coefficient(edit input).magnitude_text()
+}
+
+test "indices can be written with or without braces" {
+  expect reread(each(`R^i_jkl`, `R^{i}_{ j k l }`, `R^i{}_j_k_l`)) == `R^i_{jkl}`
+  expect reread(`x2'^i''_{0j(12)}`) == `x2'^i''_{0j(12)}`
+  expect reread(`T^AB_{aB}`) == `T^{AB}_{aB}`
+}
+
+test "a Greek letter has three spellings" {
+  expect reread(each(`Γ_μν`, `Gamma_{mu nu}`, `\Gamma_{\mu\nu}`)) == `Γ_{μν}`
+  expect reread(`T_{m u}`) == `T_{m u}`
+}
+
+test "a malformed factor is refused where it goes wrong" {
+  expect reread(`A^`) fails Mistake {
+    offset: 2,
+    message: "expected an index, but found the end of the line",
+  }
+
+  expect reread(`A^{}`) fails Mistake { offset: 3, message: "expected an index, but found '}'" }
+  expect reread(`A_{i,j}`) fails Mistake {
+    offset: 4,
+    message: "expected an index or '}', but found ','",
+  }
+
+  expect reread(`∂_i`) fails Mistake { offset: 0, message: "expected a tensor, but found U+2202" }
+  expect reread(`\partial_i`) fails Mistake { offset: 0, message: `\partial isn't a Greek letter` }
+  expect reread(`A_{(ij)}`) fails Mistake { offset: 4, .. }
+  expect reread(`A^iB_i`) fails Mistake { offset: 2, .. }
+  expect reread(`A^(99999999999999999999)`) fails Mistake { offset: 2, .. }
+}
+
+test "coefficients are whole numbers, decimals or fractions" {
+  expect coefficient(each("0.75", "3/4", "1.5 / 2")) == "3/4"
+  expect coefficient("2e") == "2"
+  expect coefficient("1/0") fails Mistake { offset: 2, message: "can't divide by zero" }
+  expect coefficient(each("1e3", "1.5e-3", "1.", "1.2.3")) fails Mistake { offset: 0, .. }
+}
