@@ -35,8 +35,8 @@ pub fn Fraction.is_zero(self) -> Bool {
 
 pub fn Fraction.is_negative(self) -> Bool { @numerator.negative }
 
-pub fn Fraction.negated(self) -> Fraction {
-  claim result.is_ratio(-@numerator.value(), @denominator.value())
+pub fn Fraction.negated(take self) -> Fraction {
+  claim result.is_ratio(-(old self).numerator.value(), (old self).denominator.value())
 
   Fraction { numerator: @numerator.neg(), denominator: @denominator }
 }

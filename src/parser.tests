@@ -1,0 +1,27 @@
+import ./printing
+
+fn reread(text: Str) -> List<Text> {
+  document = parse(text)
+  expect document.mistakes == []
+  document.sums.map(sum => printing.sum_text(sum.map(written => written.term)))
+}
+
+test "a sum has signs, coefficients and factors" {
+  expect reread(`-2/4A^{i}B_j+3 * x*C^i_j - 7`) == [`-1/2 A^i B_j + 3 x C^i_j - 7`]
+}
+
+test "a statement ends at a semicolon, or at a line that doesn't end with a sign" {
+  expect reread("a; b;;\r\n\n# c; d\ne + # f\n\n  g\n- h") == ["a", "b", "e + g", "-h"]
+  expect reread(each("", " \n", "# only a comment")) == []
+}
+
+test "each line's mistake is found" {
+  expect parse("a +\n(b + c)\nd\ne / 2\nf * 2\ng -").mistakes == [
+    Mistake { offset: 4, message: "expected a number or a tensor, but found '('" },
+    Mistake { offset: 16, message: "expected a tensor, '+' or '-', but found '/'" },
+    Mistake { offset: 24, message: "expected a tensor, but found '2'" },
+    Mistake { offset: 29, message: "expected a number or a tensor, but found the end of the line" },
+  ]
+}
+
+test "any text is parsed without a panic" (text: Text) { _ = parse(text) }
