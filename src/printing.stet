@@ -50,7 +50,9 @@ fn run_text(run: [Index]) -> Text {
   if spells_greek { "\{{labels.join(" ")}}" } else { "\{{joined}}" }
 }
 
-fn label_text(label: Label) -> Text {
+pub fn index_text(index: Index) -> Text { "{index.height.mark}{label_text(index.label)}" }
+
+pub fn label_text(label: Label) -> Text {
   match label {
     :component(number) => if number < 10 { "{number}" } else { "({number})" }
     :letter(letter) => letter_text(letter)

@@ -25,3 +25,16 @@ pub data Term { coefficient: Fraction, factors: List<Factor> }
 pub fn Index.letter(self) -> Letter? {
   if @label is :letter(letter) { letter } else { none }
 }
+
+// Returns the index that this one would be summed with.
+pub fn Index.partner(self) -> Index {
+  claim result.label == @label and result.height != @height
+
+  Index { height: if @height == :up { :down } else { :up }, label: @label }
+}
+
+pub fn Term.indices(self) -> List<Index> {
+  claim result == @factors.flat_map(factor => factor.indices)
+
+  @factors.flat_map(factor => factor.indices)
+}

@@ -1,19 +1,49 @@
 // Takes an input from its text to the lines that are printed for it.
-import ./mistakes { Mistakes }
-import ./parser
+import ./checking { CheckedSum, Problem }
+import ./mistakes { Mistake, Mistakes }
+import ./parser { WrittenTerm }
 import ./printing
-import ./terms { Term }
+import ./terms { Index }
 
 // An input that has no mistakes.
-pub type Worksheet { sums: List<List<Term>> }
+pub type Worksheet { sums: List<CheckedSum> }
 
 pub fn Worksheet.read(text: Str) -> Worksheet {
   document = parser.parse(text)
-  if not document.mistakes.is_empty() { fail Mistakes { all: document.mistakes } }
+  var mistakes = document.mistakes, sums = List<CheckedSum>()
+  for sum in document.sums {
+    sums.push(check_sum(sum)) catch mistake { mistakes.push(mistake) }
+  }
 
-  Worksheet { sums: document.sums.map(sum => sum.map(written => written.term)) }
+  if not mistakes.is_empty() {
+    fail Mistakes { all: mistakes.sorted_by(each => each.offset) }
+  }
+
+  Worksheet { sums }
 }
 
 pub fn Worksheet.write_answers<E>(self, write_line: fn(Str) fails E) {
-  for sum in @sums { write_line(printing.sum_text(sum)) }
+  for sum in @sums { write_line(printing.sum_text(sum.terms)) }
+}
+
+fn check_sum(sum: [WrittenTerm]) -> CheckedSum {
+  checking.check(sum.map(written => written.term)) catch bad {
+    fail Mistake { offset: sum[bad.position].offset, message: describe(bad.problem) }
+  }
+}
+
+fn describe(problem: Problem) -> Text {
+  match problem {
+    :repeated(index) => "this term has {printing.label_text(index.label)} {index.height.name} "
+      + "more than once, but an index can appear only once up and once down"
+    :different_free(found, expected) =>
+      "this term has {describe_free(found)}, but the first term has {describe_free(expected)}"
+  }
+}
+
+fn describe_free(free: Set<Index>) -> Text {
+  if free.is_empty() { return "no free indices" }
+
+  noun = if free.size == 1 { "index" } else { "indices" }
+  "the free {noun} {free.map(printing.index_text).join(" ")}"
 }

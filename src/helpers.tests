@@ -1,0 +1,13 @@
+// Runs an input through the whole program, apart from its files and streams.
+import ./worksheet { Worksheet }
+
+pub fn answers(input: Str) -> List<Text> {
+  var lines = List<Text>()
+  Worksheet.read(input).write_answers(line => lines.push(line))
+  lines
+}
+
+pub fn mistakes(input: Str) -> List<Text> {
+  _ = Worksheet.read(input) catch found { return found.lines(input) }
+  []
+}
