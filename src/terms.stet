@@ -38,3 +38,13 @@ pub fn Term.indices(self) -> List<Index> {
 
   @factors.flat_map(factor => factor.indices)
 }
+
+// The standard order of indices: up before down, and then numbers before letters.
+pub type IndexOrder = (Int, Int, Size, Char)
+
+pub fn Index.order(self) -> IndexOrder {
+  match @label {
+    :component(number) => (Int(@height), 0, number, ' ')
+    :letter(letter) => (Int(@height), 1, letter.primes, letter.base)
+  }
+}
