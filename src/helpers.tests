@@ -7,6 +7,12 @@ pub fn answers(input: Str) -> List<Text> {
   lines
 }
 
+// Returns the answer to an input that has one sum.
+pub fn answer(input: Str) -> Text {
+  [only] = answers(input) else panic("expected one line")
+  only
+}
+
 pub fn mistakes(input: Str) -> List<Text> {
   _ = Worksheet.read(input) catch found { return found.lines(input) }
   []

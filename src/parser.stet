@@ -2,13 +2,22 @@
 import scan { Scanner }
 import ./fractions { Fraction }
 import ./mistakes { Mistake }
-import ./terms { Factor, Term }
+import ./symmetries { Declaration, Group, Symmetry }
+import ./terms { Factor, Label, Term }
 import ./tokens
+
+const name_bytes = ascii_set_where(byte => byte.is_letter() or byte.is_digit())
 
 // A term, and the offset in the input at which it starts.
 pub data WrittenTerm { offset: Size, term: Term }
 
-pub data Document { sums: List<List<WrittenTerm>> = [], mistakes: List<Mistake> = [] }
+pub data WrittenDeclaration { offset: Size, declaration: Declaration }
+
+pub data Document {
+  declarations: List<WrittenDeclaration> = [],
+  sums: List<List<WrittenTerm>> = [],
+  mistakes: List<Mistake> = [],
+}
 
 // After a mistake, this goes on at the next line, so that one run can report them all.
 pub fn parse(text: Str) -> Document {
@@ -33,7 +42,60 @@ fn skip_blank_lines(edit input: Scanner) {
 fn is_at_statement_end(input: Scanner) -> Bool { input.peek() is none | some('\n' | ';') }
 
 fn read_statement(edit input: Scanner, edit document: Document) {
-  document.sums.push(read_sum(edit input))
+  offset = input.offset()
+  var ahead = input
+  if Symmetry.from_name(ahead.eat_while(name_bytes)) is some(symmetry) {
+    input = ahead
+    declaration = read_declaration(edit input, symmetry)
+    document.declarations.push(WrittenDeclaration { offset, declaration })
+  } else {
+    document.sums.push(read_sum(edit input))
+  }
+}
+
+// Reads what follows the keyword, such as "F_{ij}" or "R_{ijkl} in k l".
+fn read_declaration(edit input: Scanner, symmetry: Symmetry) -> Declaration {
+  tokens.skip_spaces(edit input)
+  offset = input.offset()
+  factor = tokens.read_factor(edit input)
+  labels = factor.indices.map(index => index.label)
+  if not are_two_or_more_letters(labels) {
+    fail Mistake {
+      offset,
+      message: "write the tensor with two or more indices, all different letters, as in F_\{ij}",
+    }
+  }
+
+  tokens.skip_spaces(edit input)
+  has_choice = not is_at_statement_end(input)
+  slots = if has_choice { read_chosen_slots(edit input, labels) } else { every_slot(labels) }
+  Declaration { name: factor.name, rank: labels.size, group: Group { symmetry, slots } }
+}
+
+fn every_slot(labels: [Label]) -> List<Size> { List.filled_by(labels.size, slot => Size(slot)) }
+
+// Reads "in k l", and returns where those indices are among `labels`.
+fn read_chosen_slots(edit input: Scanner, labels: [Label]) -> List<Size> {
+  offset = input.offset()
+  if not input.eat_keyword("in", name_bytes) {
+    fail tokens.unexpected(input, "'in' or the end of the line")
+  }
+
+  chosen = tokens.read_spaced_labels(edit input)
+  if not is_at_statement_end(input) { fail tokens.unexpected(input, "an index") }
+
+  slots: List<Size> = chosen.filter_map(label => labels.find(label))
+  if slots.size == chosen.size and are_two_or_more_letters(chosen) { return slots }
+  fail Mistake {
+    offset,
+    message: "after 'in', list two or more of the tensor's indices, once each",
+  }
+}
+
+fn are_two_or_more_letters(labels: [Label]) -> Bool {
+  labels.size >= 2
+    and labels.all(label => label is :letter(_))
+    and Set.of(labels).size == labels.size
 }
 
 fn read_sum(edit input: Scanner) -> List<WrittenTerm> {
@@ -68,6 +130,15 @@ fn read_term(edit input: Scanner) -> Term {
     if not has_times and not tokens.is_at_letter(input) { return Term { coefficient, factors } }
 
     tokens.skip_spaces(edit input)
-    factors.push(tokens.read_factor(edit input))
+    offset = input.offset()
+    factor = tokens.read_factor(edit input)
+    if Symmetry.from_name(factor.name) is not none {
+      fail Mistake {
+        offset,
+        message: "'{factor.name}' starts a declaration, and can't be in a sum",
+      }
+    }
+
+    factors.push(factor)
   }
 }

@@ -1,16 +1,22 @@
 // Takes an input from its text to the lines that are printed for it.
 import ./checking { CheckedSum, Problem }
 import ./mistakes { Mistake, Mistakes }
-import ./parser { WrittenTerm }
+import ./parser { WrittenDeclaration, WrittenTerm }
 import ./printing
+import ./symmetries { Symmetries }
 import ./terms { Index }
+import ./tidying
 
 // An input that has no mistakes.
-pub type Worksheet { sums: List<CheckedSum> }
+pub type Worksheet { symmetries: Symmetries, sums: List<CheckedSum> }
 
 pub fn Worksheet.read(text: Str) -> Worksheet {
   document = parser.parse(text)
-  var mistakes = document.mistakes, sums = List<CheckedSum>()
+  var mistakes = document.mistakes, symmetries = Symmetries.new(), sums = List<CheckedSum>()
+  for written in document.declarations {
+    declare(edit symmetries, written) catch mistake { mistakes.push(mistake) }
+  }
+
   for sum in document.sums {
     sums.push(check_sum(sum)) catch mistake { mistakes.push(mistake) }
   }
@@ -19,11 +25,23 @@ pub fn Worksheet.read(text: Str) -> Worksheet {
     fail Mistakes { all: mistakes.sorted_by(each => each.offset) }
   }
 
-  Worksheet { sums }
+  Worksheet { symmetries, sums }
 }
 
 pub fn Worksheet.write_answers<E>(self, write_line: fn(Str) fails E) {
-  for sum in @sums { write_line(printing.sum_text(sum.terms)) }
+  for sum in @sums {
+    write_line(printing.sum_text(tidying.tidy(sum, @symmetries)))
+  }
+}
+
+fn declare(edit symmetries: Symmetries, written: WrittenDeclaration) {
+  symmetries.declare(written.declaration) catch _ {
+    fail Mistake {
+      offset: written.offset,
+      message: "an index of {written.declaration.name} is now declared both symmetric and "
+        + "antisymmetric, which only a zero tensor can be",
+    }
+  }
 }
 
 fn check_sum(sum: [WrittenTerm]) -> CheckedSum {

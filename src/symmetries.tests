@@ -1,0 +1,47 @@
+import ./helpers { answer, answers, mistakes }
+
+test "a swap flips the sign only if it's antisymmetric" {
+  expect answer(`symmetric S_ij; S_ba`) == `S_{ab}`
+  expect answer(`antisymmetric F_ij; F_ba`) == `-F_{ab}`
+  expect answer(`antisymmetric F_ij; F_ba F_dc`) == `F_{ab} F_{cd}`
+  expect answer(`A_ba`) == `A_{ba}`
+}
+
+test "an index keeps its height as it moves" {
+  expect answers(`antisymmetric F_ij; F_a^b; F^b_a; F^1_1`) == [`-F^b_a`, `F^b_a`, `F^1_1`]
+}
+
+test "a repeated component of an antisymmetric tensor is zero" {
+  expect answer(`antisymmetric e_ijk; e_{1a1}`) == "0"
+}
+
+test "a declaration can choose some of the indices" {
+  expect answer(`symmetric Γ^i_jk in j k; Γ^c_ba`) == `Γ^c_{ab}`
+  expect answer(`antisymmetric R_abcd in a b; antisymmetric R_abcd in dc; R_dcba`) == `R_{cdab}`
+  expect answer(`antisymmetric T_ijk in i k; T_cab`) == `-T_{bac}`
+}
+
+test "declarations that overlap are merged" {
+  pairs = `antisymmetric T_ijkl in ij; antisymmetric T_ijkl in kl; antisymmetric T_ijkl in jk`
+  expect answer("{pairs}; T_dbca") == `-T_{abcd}`
+}
+
+test "a declaration covers the whole input, but only one rank" {
+  expect answers(`R_ba; R_cba; symmetric R_ij`) == [`R_{ab}`, `R_{cba}`]
+}
+
+test "declarations that contradict each other are refused" {
+  both = "an index of T is now declared both symmetric and antisymmetric, which only a zero tensor"
+  expect mistakes("symmetric T_ijk in i j\nantisymmetric T_ijk in j k") == ["2:1: {both} can be"]
+}
+
+test "a malformed declaration is refused" {
+  expect mistakes("symmetric {each("g", "g_i", "g^i_i", "g_12")}")
+    == [`1:11: write the tensor with two or more indices, all different letters, as in F_{ij}`]
+  expect mistakes("symmetric g_ij in {each("i", "i i", "i k")}")
+    == ["1:16: after 'in', list two or more of the tensor's indices, once each"]
+  expect mistakes(`symmetric g_ij h_ij`)
+    == ["1:16: expected 'in' or the end of the line, but found 'h'"]
+  expect mistakes("x +\nsymmetric g_ij")
+    == ["2:1: 'symmetric' starts a declaration, and can't be in a sum"]
+}
