@@ -48,3 +48,9 @@ pub fn Index.order(self) -> IndexOrder {
     :letter(letter) => (Int(@height), 1, letter.primes, letter.base)
   }
 }
+
+pub type FactorOrder = (Text, List<IndexOrder>)
+
+pub fn Factor.order(self) -> FactorOrder { (@name, @indices.map(index => index.order())) }
+
+pub fn product_order(factors: [Factor]) -> List<FactorOrder> { factors.map(each => each.order()) }

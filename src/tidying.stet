@@ -1,21 +1,49 @@
-// Puts a sum's terms in standard form.
+// Puts a sum's terms in standard form, and combines those that match.
 import ./checking { CheckedSum }
+import ./fractions { Fraction }
 import ./signs { Sign }
 import ./symmetries { Symmetries }
-import ./terms { Term }
+import ./terms { Factor, Term }
 
 pub fn tidy(sum: CheckedSum, symmetries: Symmetries) -> List<Term> {
-  sum.terms.filter_map(term => standardize(term, symmetries))
+  var total = Total.new()
+  for term in sum.terms {
+    if standardize(term, symmetries) is some(standard) { total.add(standard) }
+  }
+
+  total.into_terms()
 }
 
 // Returns none if the term equals its own negative.
 fn standardize(term: Term, symmetries: Symmetries) -> Term? {
   var factors = term.factors, sign = Sign.plus
   for edit factor in factors { sign = sign.times(symmetries.sort_indices(edit factor)) }
+  factors.sort_by(factor => factor.order())
 
   match sign {
     :plus => Term { coefficient: term.coefficient, factors }
     :minus => Term { coefficient: term.coefficient.negated(), factors }
     :zero => none
   }
+}
+
+// A running sum of terms that are in standard form.
+pub type Total { coefficients: Map<List<Factor>, Fraction> }
+
+pub fn Total.new() -> Total { Total { coefficients: Map() } }
+
+pub fn Total.add(edit self, term: Term) {
+  edit coefficient = @coefficients.get_or_insert(term.factors, Fraction.whole(0))
+  coefficient = coefficient.plus(term.coefficient)
+}
+
+// Returns the terms that didn't cancel. They're sorted, so that equal sums are printed alike.
+pub fn Total.into_terms(take self) -> List<Term> {
+  var remaining = List<Term>()
+  for factors, coefficient in take @coefficients {
+    if not coefficient.is_zero() { remaining.push(Term { coefficient, factors }) }
+  }
+
+  remaining.sort_by(term => terms.product_order(term.factors))
+  remaining
 }
