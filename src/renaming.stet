@@ -1,0 +1,75 @@
+// Gives summed indices standard names, without capturing a free one.
+import ./checking { CheckedSum }
+import ./greek
+import ./terms { Index, Letter }
+
+// Each is in alphabetical order, so that names are handed out in the order that they're sorted in.
+const latin_names: List<Char> = "ijklmnpqrstuvwxyz".char_list()
+const greek_names: List<Char> = "μνρστφχψω".char_list()
+
+// What one sum's summed indices may be called.
+pub data Names { free: Set<Letter>, is_greek: Bool }
+
+pub fn Names.for_sum(sum: CheckedSum) -> Names {
+  claim every index in sum.free {
+    if index.letter() is some(letter) { result.free.has(letter) }
+  }
+
+  is_greek = sum.terms.all(term => {
+    term.indices().all(index => index.letter() is not some(letter) or greek.is_letter(letter.base))
+  })
+
+  Names { free: Set.of(sum.free.filter_map(index => index.letter())), is_greek }
+}
+
+// When the alphabet runs out, it starts again with one more prime.
+fn Names.candidate(self, position: Size) -> Letter {
+  alphabet = if @is_greek { greek_names[..] } else { latin_names[..] }
+  Letter { primes: position / alphabet.size, base: alphabet[position % alphabet.size] }
+}
+
+// New names for one term's summed indices.
+pub type Renaming { pub readonly free: Set<Letter>, new_names: Map<Letter, Letter> }
+  claim every _, name in @new_names { not @free.has(name) }
+  claim every a, a_name in @new_names {
+    every b, b_name in @new_names { a == b or a_name != b_name }
+  }
+
+// Hands out the first names that aren't free to the summed indices, in the order given.
+pub fn Renaming.new(summed: [Letter], names: Names) -> Renaming {
+  claim result.free == names.free
+
+  var new_names = Map<Letter, Letter>(), taken = copy names.free, position = 0
+  for letter in summed {
+    invariant every free in names.free { taken.has(free) }
+    invariant every _, given in new_names { taken.has(given) and not names.free.has(given) }
+    invariant every a, a_name in new_names {
+      every b, b_name in new_names { a == b or a_name != b_name }
+    }
+
+    while taken.has(names.candidate(position)) { position += 1 }
+    name = names.candidate(position)
+    taken.add(name)
+    new_names[letter] = name
+  }
+
+  Renaming { free: names.free, new_names }
+}
+
+pub fn Renaming.apply(self, index: Index) -> Index {
+  claim result.height == index.height
+  claim if index.letter() is not some(letter) or @free.has(letter) { result == index }
+
+  letter = index.letter() else return index
+  if @free.has(letter) { return index }
+
+  name = @new_names.get(letter) else panic("an index is neither free nor summed")
+  Index { ..index, label: :letter(name) }
+}
+
+// Two indices have the same name afterward exactly when they did before.
+pub proof fn renaming_never_captures(renaming: Renaming, a: Index, b: Index) {
+  claim if renaming.apply(a) returns new_a and renaming.apply(b) returns new_b {
+    (new_a.label == new_b.label) == (a.label == b.label)
+  }
+}
