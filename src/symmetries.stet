@@ -51,3 +51,20 @@ pub fn Symmetries.sort_indices(self, edit factor: Factor) -> Sign {
 
   sign
 }
+
+// Where an index is in a tensor, as far as swaps can't change it: at a group's first slot, or at
+// its own if it's in no group.
+pub data Place { slot: Size, is_antisymmetric: Bool }
+
+Place is Ordered
+
+// Returns the place of each of a factor's indices.
+pub fn Symmetries.places(self, factor: Factor) -> List<Place> {
+  var places = List.filled_by(factor.indices.size, slot => Place { slot, is_antisymmetric: false })
+  for group in @groups_of(factor) {
+    place = Place { slot: group.slots[0], is_antisymmetric: group.symmetry == :antisymmetric }
+    for slot in group.slots { places[slot] = place }
+  }
+
+  places
+}

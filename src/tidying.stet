@@ -1,25 +1,25 @@
 // Puts a sum's terms in standard form, and combines those that match.
 import ./checking { CheckedSum }
+import ./forms
 import ./fractions { Fraction }
-import ./signs { Sign }
+import ./renaming { Names }
 import ./symmetries { Symmetries }
 import ./terms { Factor, Term }
 
 pub fn tidy(sum: CheckedSum, symmetries: Symmetries) -> List<Term> {
+  names = Names.for_sum(sum)
   var total = Total.new()
   for term in sum.terms {
-    if standardize(term, symmetries) is some(standard) { total.add(standard) }
+    if standardize(term, symmetries, names) is some(standard) { total.add(standard) }
   }
 
   total.into_terms()
 }
 
 // Returns none if the term equals its own negative.
-fn standardize(term: Term, symmetries: Symmetries) -> Term? {
-  var factors = term.factors, sign = Sign.plus
-  for edit factor in factors { sign = sign.times(symmetries.sort_indices(edit factor)) }
-  factors.sort_by(factor => factor.order())
-
+pub fn standardize(term: Term, symmetries: Symmetries, names: Names) -> Term? {
+  ordered = term.factors.sorted_by(factor => factor.order())
+  forms.Form { sign, factors } = forms.standard_form(ordered, symmetries, names)
   match sign {
     :plus => Term { coefficient: term.coefficient, factors }
     :minus => Term { coefficient: term.coefficient.negated(), factors }
