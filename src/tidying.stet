@@ -2,6 +2,7 @@
 import ./checking { CheckedSum }
 import ./forms
 import ./fractions { Fraction }
+import ./ordering
 import ./renaming { Names }
 import ./symmetries { Symmetries }
 import ./terms { Factor, Term }
@@ -18,7 +19,7 @@ pub fn tidy(sum: CheckedSum, symmetries: Symmetries) -> List<Term> {
 
 // Returns none if the term equals its own negative.
 pub fn standardize(term: Term, symmetries: Symmetries, names: Names) -> Term? {
-  ordered = term.factors.sorted_by(factor => factor.order())
+  ordered = try ordering.standard_order(term.factors, symmetries, names)
   forms.Form { sign, factors } = forms.standard_form(ordered, symmetries, names)
   match sign {
     :plus => Term { coefficient: term.coefficient, factors }

@@ -1,0 +1,172 @@
+// Chooses the order of a product's factors, so that equal products get the same standard form.
+//
+// Sorting by name isn't enough, since a tensor can appear many times. So the factors are ranked by
+// what they're summed with. Where that leaves a tie, each factor is tried first in turn, and the
+// least form wins. This is how graphs are given canonical labels.
+import graph { UnionFind }
+import ./forms { Contraction, Form }
+import ./renaming { Names }
+import ./symmetries { Symmetries }
+import ./terms { Factor, FactorOrder }
+
+// Two orders of a product gave the same form with opposite signs, or one gave the sign zero.
+type EqualsItsNegative {}
+
+// For each factor, the number of factors that must come before it. Equal ranks are a tie.
+type Ranks = List<Size>
+
+// Factors that are joined by summed indices.
+type Piece {
+  factors: List<Factor>,
+  contractions: List<Contraction>,
+  symmetries: read Symmetries,
+  names: read Names,
+}
+
+// One order of a piece's factors, as their positions in the piece, and the form that it gives.
+data Arrangement { positions: List<Size>, form: Form }
+
+fn Arrangement.order(self) -> List<FactorOrder> { terms.product_order(@form.factors) }
+
+// Returns the factors in their standard order, or none if the product equals its own negative.
+pub fn standard_order(factors: [Factor], symmetries: Symmetries, names: Names) -> List<Factor>? {
+  var pieces = List<(List<FactorOrder>, List<Factor>)>()
+  for joined in split_into_pieces(factors, symmetries) {
+    contractions = forms.contractions(joined, symmetries)
+    piece = Piece { factors: joined, contractions, symmetries, names }
+    var orbits = UnionFind.new()
+    best = piece.search(piece.refine(piece.first_ranks()), edit orbits) catch _ { return none }
+    pieces.push((best.order(), best.positions.map(position => piece.factors[position])))
+  }
+
+  pieces.sort_by(piece => piece.0[..])
+  pieces.flat_map(piece => piece.1).sorted_by(factor => factor.name[..])
+}
+
+fn split_into_pieces(factors: [Factor], symmetries: Symmetries) -> List<List<Factor>> {
+  var joined = UnionFind.new(), pieces = Map<Size, List<Factor>>()
+  for contraction in forms.contractions(factors, symmetries) {
+    _ = joined.union(contraction.first.factor, contraction.second.factor)
+  }
+
+  for position, factor in factors { pieces.get_or_insert(joined.find(position), []).push(factor) }
+  pieces.values()
+}
+
+// Ranks the factors by their names, and by the indices that aren't summed.
+fn Piece.first_ranks(self) -> Ranks {
+  rank_by(@factors.map(factor => {
+    var fixed = List<(Size, terms.IndexOrder)>()
+    for slot, place in @symmetries.places(factor) {
+      index = factor.indices[slot]
+      is_summed = index.letter() is some(letter) and not @names.free.has(letter)
+      if not is_summed { fixed.push((place.slot, index.order())) }
+    }
+
+    (copy factor.name, factor.indices.size, fixed.sorted())
+  }))
+}
+
+// Breaks ties by the ranks of each factor's neighbors, for as long as that breaks any.
+fn Piece.refine(self, take ranks: Ranks) -> Ranks {
+  loop {
+    var keys = ranks.map(rank => (rank, List<(Size, Bool, Size, Size)>()))
+    for Contraction { first, second, first_height, .. } in @contractions {
+      for (own, is_down, other) in [
+        (first, first_height == :down, second),
+        (second, first_height == :up, first),
+      ] {
+        keys[own.factor].1.push((own.place.slot, is_down, ranks[other.factor], other.place.slot))
+      }
+    }
+
+    for edit key in keys { key.1.sort() }
+    refined = rank_by(keys)
+    if refined == ranks { return ranks }
+    ranks = refined
+  }
+}
+
+// Breaks a tie in favor of one factor.
+fn Piece.put_first(self, ranks: Ranks, chosen: Size) -> Ranks {
+  @refine(rank_by(List.filled_by(ranks.size, position => (ranks[position], position != chosen))))
+}
+
+// Returns the arrangement with the least form, of those that agree with `ranks`.
+//
+// `orbits` starts empty, and gathers the factors that can trade places under `ranks`. Only one of
+// each orbit has to be tried, or S_{abc…} v^a v^b v^c … would take factorial time.
+fn Piece.search(self, ranks: Ranks, edit orbits: UnionFind) -> Arrangement {
+  tied = first_tie(ranks)
+  if tied.is_empty() { return @arrange(ranks) }
+
+  first_branch = @put_first(ranks, tied[0])
+  var best = @search(first_branch, edit orbits), tried = List<Size>(), samples = List<Arrangement>()
+  tried.push(tied[0])
+  samples.push(@sample(first_branch))
+  for factor in tied[1..] {
+    if tried.any(other => orbits.find(other) == orbits.find(factor)) { continue }
+
+    // If one form in this branch matches one in an earlier branch, then they all do.
+    branch = @put_first(ranks, factor)
+    sample = @sample(branch)
+    if samples.any(earlier => note_if_same(earlier, sample, edit orbits)) { continue }
+
+    var branch_orbits = UnionFind.new()
+    found = @search(branch, edit branch_orbits)
+    if not note_if_same(best, found, edit orbits) and found.order() < best.order() { best = found }
+    tried.push(factor)
+    samples.push(sample)
+  }
+
+  best
+}
+
+// Returns any one arrangement that agrees with `ranks`.
+fn Piece.sample(self, take ranks: Ranks) -> Arrangement {
+  while first_tie(ranks).first() is some(factor) { ranks = @put_first(ranks, factor) }
+  @arrange(ranks)
+}
+
+fn Piece.arrange(self, ranks: Ranks) -> Arrangement {
+  positions = positions_by(ranks)
+  form = forms.standard_form(positions.map(position => @factors[position]), @symmetries, @names)
+  if form.sign == :zero { fail EqualsItsNegative {} }
+  Arrangement { positions, form }
+}
+
+// Returns whether two arrangements have the same form. If so, their factors can trade places.
+fn note_if_same(a: Arrangement, b: Arrangement, edit orbits: UnionFind) -> Bool {
+  if a.form.factors != b.form.factors { return false }
+  if a.form.sign != b.form.sign { fail EqualsItsNegative {} }
+
+  for at, position in a.positions { _ = orbits.union(position, b.positions[at]) }
+  true
+}
+
+// Returns the factors that share the lowest tied rank, which is none of them if there's no tie.
+fn first_tie(ranks: Ranks) -> List<Size> {
+  for tied in positions_by(ranks).chunks_by(position => ranks[position]) {
+    if tied.size > 1 { return copy tied }
+  }
+
+  []
+}
+
+fn rank_by<K: Ordered>(keys: [K]) -> Ranks {
+  positions = positions_by(keys)
+  var ranks: Ranks = List.filled(keys.size, 0)
+  for at in 1..positions.size {
+    (previous, position) = (positions[at - 1], positions[at])
+    ranks[position] = if keys[previous] == keys[position] { ranks[previous] } else { at }
+  }
+
+  ranks
+}
+
+// Lists the positions of the keys, from the least key to the greatest.
+fn positions_by<K: Ordered>(keys: [K]) -> List<Size> {
+  var positions = List.filled_by(keys.size, position => Size(position))
+  positions.sort_with((a, b) => keys[a] < keys[b])
+  positions
+}

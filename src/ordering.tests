@@ -1,0 +1,31 @@
+import ./helpers { answer }
+
+const declared = `symmetric S_abcdefghij; antisymmetric e_ijk; antisymmetric F_ij`
+
+test "copies of one tensor match in any order" {
+  expect answer(`M^a_b M^b_c M^c_a - M^z_x M^y_z M^x_y`) == `0`
+  expect answer(`M^i_a M^a_b M^b_k - M^q_k M^i_c M^c_q`) == `0`
+  expect answer(`u^a v_a u^b w_b + u^a w_a u^b v_b`) == `2 u^i u^j v_i w_j`
+}
+
+test "products that are joined differently are kept apart" {
+  expect answer(`M^a_b M^b_a M^c_d M^d_c - M^a_b M^b_c M^c_d M^d_a`) != `0`
+}
+
+test "a product is zero if trading two factors flips its sign" {
+  expect answer("{declared}; F_ab v^a v^b") == `0`
+  expect answer("{declared}; e_abc u^b u^c") == `0`
+  expect answer("{declared}; F_ab M^a_c v^c M^b_d v^d") == `0`
+  expect answer("{declared}; F_ab M^a_c v^c v^b") != `0`
+}
+
+test "with the metric written out, an odd trace of F is zero and an even one isn't" {
+  metric = "{declared}; symmetric g^ij"
+  expect answer("{metric}; F_ab g^bc F_cd g^de F_ef g^fa") == `0`
+  expect answer("{metric}; F_ab g^bc F_cd g^de F_ef g^fh F_hk g^ka") != `0`
+}
+
+test "ten interchangeable factors don't take ten factorial tries" {
+  expect answer("{declared}; S_abcdefghij v^j v^i v^h v^g v^f v^e v^d v^c v^b v^a")
+    == `S_{ijklmnpqrs} v^i v^j v^k v^l v^m v^n v^p v^q v^r v^s`
+}
