@@ -1,9 +1,10 @@
 // Runs an input through the whole program, apart from its files and streams.
+import ./expansion { Space }
 import ./worksheet { Worksheet }
 
-pub fn answers(input: Str) -> List<Text> {
+pub fn answers(input: Str, space: Space? = none) -> List<Text> {
   var lines = List<Text>()
-  Worksheet.read(input).write_answers(line => lines.push(line))
+  Worksheet.read(input, space).write_answers(line => lines.push(line))
   lines
 }
 
@@ -13,7 +14,7 @@ pub fn answer(input: Str) -> Text {
   only
 }
 
-pub fn mistakes(input: Str) -> List<Text> {
-  _ = Worksheet.read(input) catch found { return found.lines(input) }
+pub fn mistakes(input: Str, space: Space? = none) -> List<Text> {
+  _ = Worksheet.read(input, space) catch found { return found.lines(input) }
   []
 }

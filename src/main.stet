@@ -1,17 +1,22 @@
-// tensor-check [FILE]
+// tensor-check [FILE] [--dimension N [--from-zero]]
 //
 // Exits with 1 for a mistake in the input, with 2 for a wrong option or input that can't be read,
 // and with 3 if output was lost.
 import cli
 import io
+import ./expansion { Dimension, Space }
 import ./worksheet { Worksheet }
 
 // Checks and tidies sums in Einstein index notation.
 data Options {
   file: cli.FileOrDash?,  // the sums to check, or standard input if it's left out
-}
+  dimension: Dimension?,  // also spell out each sum, with its indices running from 1 to N
+  from_zero: Bool,        // run them from 0 to N - 1, as in relativity
+} where not from_zero or dimension is not none, "--from-zero needs --dimension"
 
-Options is cli.Cli { file as "FILE" }
+Options is cli.Cli {
+  file as "FILE", dimension as "-d --dimension N", from_zero as "-z --from-zero"
+}
 
 fn read_input(file: cli.FileOrDash?) -> List<u8> { io.reader_or_stdin(file?.path()).read_all() }
 
@@ -25,7 +30,8 @@ fn main() -> u8 {
   decoded = bytes.utf8() else return io.report(2, "tensor-check: the input isn't UTF-8")
   text = decoded.trim_prefix("\u{feff}")
 
-  worksheet = Worksheet.read(text) catch mistakes {
+  space = options.dimension.map(dimension => Space.new(dimension, options.from_zero))
+  worksheet = Worksheet.read(text, space) catch mistakes {
     source = options.file?.file()?.text() else "stdin"
     for line in mistakes.lines(text) { io.print_error("{source}:{line}") }
     return 1

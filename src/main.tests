@@ -13,6 +13,16 @@ test "the input is a file or standard input" with scenarios {
   })
 }
 
+test "sums are spelled out for a chosen dimension" with scenarios {
+  with_tool(() => {
+    expect run_command("in -d 1")
+      == CommandResult { stdout: "A^i_j B^j_k\n  i=1 k=1: A^1_1 B^1_1\n" }
+    expect run_command("--dimension 2 --from-zero", input: "T^μ_μ")
+      == CommandResult { stdout: "T^μ_μ\n  = T^0_0 + T^1_1\n" }
+    expect run_command(each("in -d 0", "in -d -1", "in -d x", "in --from-zero")).exit_code == 2
+  })
+}
+
 test "every mistake is reported with its place, and no answer is printed" with scenarios {
   with_tool(() => {
     write_file("bad", "x\nΓ^μ + 1/0\n?")

@@ -1,16 +1,17 @@
 // Takes an input from its text to the lines that are printed for it.
 import ./checking { CheckedSum, Problem }
+import ./expansion { Space, Values }
 import ./mistakes { Mistake, Mistakes }
 import ./parser { WrittenDeclaration, WrittenTerm }
 import ./printing
 import ./symmetries { Symmetries }
-import ./terms { Index }
+import ./terms { Index, Term }
 import ./tidying
 
-// An input that has no mistakes.
-pub type Worksheet { symmetries: Symmetries, sums: List<CheckedSum> }
+// An input that has no mistakes. If it has a space, its sums are spelled out in that.
+pub type Worksheet { symmetries: Symmetries, sums: List<CheckedSum>, space: Space? }
 
-pub fn Worksheet.read(text: Str) -> Worksheet {
+pub fn Worksheet.read(text: Str, space: Space?) -> Worksheet {
   document = parser.parse(text)
   var mistakes = document.mistakes, symmetries = Symmetries.new(), sums = List<CheckedSum>()
   for written in document.declarations {
@@ -18,20 +19,33 @@ pub fn Worksheet.read(text: Str) -> Worksheet {
   }
 
   for sum in document.sums {
-    sums.push(check_sum(sum)) catch mistake { mistakes.push(mistake) }
+    sums.push(check_sum(sum, space)) catch mistake { mistakes.push(mistake) }
   }
 
   if not mistakes.is_empty() {
     fail Mistakes { all: mistakes.sorted_by(each => each.offset) }
   }
 
-  Worksheet { symmetries, sums }
+  Worksheet { symmetries, sums, space }
 }
 
 pub fn Worksheet.write_answers<E>(self, write_line: fn(Str) fails E) {
   for sum in @sums {
-    write_line(printing.sum_text(tidying.tidy(sum, @symmetries)))
+    tidied = tidying.tidy(sum, @symmetries)
+    write_line(printing.sum_text(tidied))
+    if @space is some(space) and not tidied.is_empty() {
+      free = sum.free.filter_map(index => index.letter()).sorted()
+      space.each_choice(free, values => {
+        write_line(component_line(values, space.spell_out(tidied, values, @symmetries)))
+      })
+    }
   }
+}
+
+fn component_line(free: Values, component: [Term]) -> Text {
+  choices = free.map((letter, number) => "{printing.letter_text(letter)}={number}")
+  heading: Text = if choices.is_empty() { "=" } else { "{choices.join(" ")}:" }
+  "  {heading} {printing.sum_text(component)}"
 }
 
 fn declare(edit symmetries: Symmetries, written: WrittenDeclaration) {
@@ -44,9 +58,21 @@ fn declare(edit symmetries: Symmetries, written: WrittenDeclaration) {
   }
 }
 
-fn check_sum(sum: [WrittenTerm]) -> CheckedSum {
+fn check_sum(sum: [WrittenTerm], space: Space?) -> CheckedSum {
+  if space is some(chosen) {
+    for written in sum { check_components(written, chosen) }
+  }
+
   checking.check(sum.map(written => written.term)) catch bad {
     fail Mistake { offset: sum[bad.position].offset, message: describe(bad.problem) }
+  }
+}
+
+fn check_components(written: WrittenTerm, space: Space) {
+  number = space.missing_component(written.term) else return
+  fail Mistake {
+    offset: written.offset,
+    message: "this term has component {number}, but indices run from {space.first} to {space.last}",
   }
 }
 

@@ -1,0 +1,75 @@
+// Spells out a sum's components for one dimension.
+import ./forms
+import ./renaming { Names }
+import ./symmetries { Symmetries }
+import ./terms { Factor, Letter, Term }
+import ./tidying { Total }
+
+pub type Dimension = Size where 1 <= it
+
+// The numbers that every index runs over.
+pub data Space { first: Size, last: Size } where first <= last
+
+pub fn Space.new(dimension: Dimension, from_zero: Bool) -> Space {
+  claim result.first == if from_zero { 0 } else { 1 }
+  claim result.last - result.first + 1 == dimension
+
+  if from_zero {
+    Space { first: 0, last: dimension - 1 }
+  } else {
+    Space { first: 1, last: dimension }
+  }
+}
+
+// Returns a component that the term names and this space doesn't have.
+pub fn Space.missing_component(self, term: Term) -> Size? {
+  for index in term.indices() {
+    if index.label is :component(number) and not (@first <= number <= @last) { return number }
+  }
+
+  none
+}
+
+// A number for each of some letters.
+pub type Values = Map<Letter, Size>
+
+// Visits every way to give the letters numbers. The last letter changes fastest.
+pub fn Space.each_choice<E>(self, letters: [Letter], visit: fn(Values) fails E) {
+  var values: Values = Map.of(letters, letter => (letter, @first))
+  loop {
+    visit(values)
+    rising = letters.find_last_where(letter => values[letter] < @last) else return
+    values[letters[rising]] += 1
+    for letter in letters[rising + 1..] { values[letter] = @first }
+  }
+}
+
+// Returns one component of a sum, given a value for each of its free indices.
+pub fn Space.spell_out(self, sum: [Term], free: Values, symmetries: Symmetries) -> List<Term> {
+  no_names = Names { free: Set(), is_greek: false }
+  var total = Total.new()
+  for term in sum {
+    fixed = substitute(term.factors, free)
+    summed = forms.contractions(fixed, symmetries).map(contraction => contraction.letter)
+    @each_choice(summed, values => {
+      product = Term { coefficient: term.coefficient, factors: substitute(fixed, values) }
+      if tidying.standardize(product, symmetries, no_names) is some(standard) {
+        total.add(standard)
+      }
+    })
+  }
+
+  total.into_terms()
+}
+
+fn substitute(take factors: List<Factor>, values: Values) -> List<Factor> {
+  for edit factor in factors {
+    for edit index in factor.indices {
+      if index.letter() is some(letter) and values.get(letter) is some(number) {
+        index.label = :component(number)
+      }
+    }
+  }
+
+  factors
+}

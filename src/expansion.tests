@@ -1,0 +1,38 @@
+import ./helpers { answers, mistakes }
+
+const plane = Space { first: 1, last: 2 }
+
+test "a matrix product has a line for each choice of its free indices" {
+  expect answers(`A^i_j B^j_k`, plane) == [
+    `A^i_j B^j_k`,
+    `  i=1 k=1: A^1_1 B^1_1 + A^1_2 B^2_1`,
+    `  i=1 k=2: A^1_1 B^1_2 + A^1_2 B^2_2`,
+    `  i=2 k=1: A^2_1 B^1_1 + A^2_2 B^2_1`,
+    `  i=2 k=2: A^2_1 B^1_2 + A^2_2 B^2_2`,
+  ]
+}
+
+test "components are tidied too" {
+  expect answers(`antisymmetric F_ij; F_ij`, plane)
+    == [`F_{ij}`, `  i=1 j=1: 0`, `  i=1 j=2: F_{12}`, `  i=2 j=1: -F_{12}`, `  i=2 j=2: 0`]
+  expect answers(`symmetric g_ij; 1/2 g_ab v^a v^b`, plane)[1]
+    == `  = 1/2 g_{11} v^1 v^1 + g_{12} v^1 v^2 + 1/2 g_{22} v^2 v^2`
+}
+
+test "a term can vanish in just some dimensions" {
+  expect answers(`antisymmetric e_ijk; e_ijk u^i v^j w^k`, plane)[1] == `  = 0`
+}
+
+test "a term with no summed index is counted once, and a sum that cancels isn't spelled out" {
+  expect answers(`A^i_i + 3; v^i - v^i`, plane) == [`3 + A^i_i`, `  = 3 + A^1_1 + A^2_2`, `0`]
+}
+
+test "components past 9 are in order, and in parentheses" {
+  expect answers(`A^i_i`, Space { first: 9, last: 10 })[1] == `  = A^9_9 + A^(10)_(10)`
+}
+
+test "a component has to exist" {
+  expect mistakes(`v^1 + v^3`, plane)
+    == ["1:7: this term has component 3, but indices run from 1 to 2"]
+  expect mistakes(`v^0`, plane).size == 1
+}
