@@ -2,13 +2,13 @@
 import ./forms
 import ./renaming { Names }
 import ./symmetries { Symmetries }
-import ./terms { Factor, Letter, Term }
+import ./terms { Component, Factor, Letter, Term }
 import ./tidying { Total }
 
-pub type Dimension = Size where 1 <= it
+pub type Dimension = Int where 1 <= it
 
 // The numbers that every index runs over.
-pub data Space { first: Size, last: Size } where first <= last
+pub data Space { first: Component, last: Component } where first <= last
 
 pub fn Space.new(dimension: Dimension, from_zero: Bool) -> Space {
   claim result.first == if from_zero { 0 } else { 1 }
@@ -22,7 +22,7 @@ pub fn Space.new(dimension: Dimension, from_zero: Bool) -> Space {
 }
 
 // Returns a component that the term names and this space doesn't have.
-pub fn Space.missing_component(self, term: Term) -> Size? {
+pub fn Space.missing_component(self, term: Term) -> Component? {
   for index in term.indices() {
     if index.label is :component(number) and not (@first <= number <= @last) { return number }
   }
@@ -31,7 +31,7 @@ pub fn Space.missing_component(self, term: Term) -> Size? {
 }
 
 // A number for each of some letters.
-pub type Values = Map<Letter, Size>
+pub type Values = Map<Letter, Component>
 
 // Visits every way to give the letters numbers. The last letter changes fastest.
 pub fn Space.each_choice<E>(self, letters: [Letter], visit: fn(Values) fails E) {

@@ -13,7 +13,9 @@ pub table Height | mark: Str {
 }
 
 // A number picks one component, as in v^1. It's never free or summed.
-pub type Label = component(Size) | letter(Letter)
+pub type Component = Int where 0 <= it
+
+pub type Label = component(Component) | letter(Letter)
 
 pub data Index { height: Height, label: Label }
 
@@ -40,7 +42,7 @@ pub fn Term.indices(self) -> List<Index> {
 }
 
 // The standard order of indices: up before down, and then numbers before letters.
-pub type IndexOrder = (Int, Int, Size, Char)
+pub type IndexOrder = (Int, Int, Int, Char)
 
 pub fn Index.order(self) -> IndexOrder {
   match @label {

@@ -3,7 +3,7 @@ import scan { Scanner }
 import ./fractions { Fraction }
 import ./greek
 import ./mistakes { Mistake }
-import ./terms { Factor, Height, Index, Label, Letter }
+import ./terms { Component, Factor, Height, Index, Label, Letter }
 
 const spaces = ascii_set(" \t\r")
 const digits = ascii_set("0123456789")
@@ -135,18 +135,17 @@ fn read_labels(edit input: Scanner) -> List<Label> {
 }
 
 // Reads one digit, or a longer number in parentheses.
-fn read_component(edit input: Scanner) -> Size {
+fn read_component(edit input: Scanner) -> Component {
   offset = input.offset()
   if not input.eat("(") {
     digit = input.next()?.to_digit(10) else panic("a component starts with a digit or '('")
-    return Size(digit)
+    return Component(digit)
   }
 
   if not is_at_digit(input) { fail unexpected(input, "a component's number") }
   number = input.eat_while(digits).to_int()
   if not input.eat(")") { fail unexpected(input, "')'") }
-  if number is some(fits) and Size.of(fits) is some(component) { return component }
-  fail Mistake { offset, message: "this component's number is too large" }
+  Component(number else fail Mistake { offset, message: "this component's number is too large" })
 }
 
 // Reads a word of Latin letters, or one Greek letter, which may be spelled μ, mu or \mu.
