@@ -36,3 +36,8 @@ test "a component has to exist" {
     == ["1:7: this term has component 3, but indices run from 1 to 2"]
   expect mistakes(`v^0`, plane).size == 1
 }
+
+test "the largest dimension and component don't overflow" {
+  largest = Int.max_value()
+  expect answers("v^({largest})", Space.new(largest, false))[1] == "  = v^({largest})"
+}

@@ -29,3 +29,26 @@ test "ten interchangeable factors don't take ten factorial tries" {
   expect answer("{declared}; S_abcdefghij v^j v^i v^h v^g v^f v^e v^d v^c v^b v^a")
     == `S_{ijklmnpqrs} v^i v^j v^k v^l v^m v^n v^p v^q v^r v^s`
 }
+
+// Joins S to every T of some rings of T's. No ranking can tell rings of different sizes apart.
+fn rings_around_a_hub(sizes: [Int]) -> Text {
+  links = "abcdefghij"
+  legs = "ABCDEFGHIJ"
+  var product = "S^{legs}", start = 0
+  for size in sizes {
+    for at in start..start + size {
+      next = start + (at - start + 1) % size
+      product.add(" T^{Char(links[at])}_{Char(links[next])}_{Char(legs[at])}")
+    }
+
+    start += size
+  }
+
+  answer("{declared}; {product}")
+}
+
+test "a tie that's left after the first choice is searched too" {
+  expect rings_around_a_hub(each([2, 5, 3], [3, 2, 5], [3, 5, 2], [5, 2, 3], [5, 3, 2]))
+    == rings_around_a_hub([2, 3, 5])
+  expect rings_around_a_hub([2, 4, 4]) != rings_around_a_hub([2, 3, 5])
+}

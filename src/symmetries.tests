@@ -40,6 +40,7 @@ test "a malformed declaration is refused" {
     == [`1:11: write the tensor with two or more indices, all different letters, as in F_{ij}`]
   expect mistakes("symmetric g_ij in {each("i", "i i", "i k")}")
     == ["1:16: after 'in', list two or more of the tensor's indices, once each"]
+  expect mistakes(`symmetric g_ij in i j + x`) == ["1:23: expected an index, but found '+'"]
   expect mistakes(`symmetric g_ij h_ij`)
     == ["1:16: expected 'in' or the end of the line, but found 'h'"]
   expect mistakes("x +\nsymmetric g_ij")

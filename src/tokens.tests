@@ -41,6 +41,7 @@ test "a malformed factor is refused where it goes wrong" {
   expect reread(`∂_i`) fails Mistake { offset: 0, message: "expected a tensor, but found U+2202" }
   expect reread(`\partial_i`) fails Mistake { offset: 0, message: `\partial isn't a Greek letter` }
   expect reread(`A_{(ij)}`) fails Mistake { offset: 4, .. }
+  expect reread(`A_(12`) fails Mistake { offset: 5, .. }
   expect reread(`A^iB_i`) fails Mistake { offset: 2, .. }
   expect reread(`A^(99999999999999999999)`) fails Mistake { offset: 2, .. }
 }
@@ -48,6 +49,7 @@ test "a malformed factor is refused where it goes wrong" {
 test "coefficients are whole numbers, decimals or fractions" {
   expect coefficient(each("0.75", "3/4", "1.5 / 2")) == "3/4"
   expect coefficient("2e") == "2"
+  expect coefficient("1/x") fails Mistake { offset: 2, .. }
   expect coefficient("1/0") fails Mistake { offset: 2, message: "can't divide by zero" }
   expect coefficient(each("1e3", "1.5e-3", "1.", "1.2.3")) fails Mistake { offset: 0, .. }
 }
