@@ -1,0 +1,45 @@
+#!/bin/sh
+# Runs long sums, large terms and large expansions through the built program, $PROGRAM.
+set -eu
+
+# Runs an awk program, in which name(n) is the nth index name.
+generate() {
+  awk '
+    function name(n,  text) {
+      text = sprintf("%c", 97 + n % 26)
+      for (; n >= 26; n -= 26) text = text "\047"
+      return text
+    }
+    BEGIN {'"$1"'}'
+}
+
+expect_equal() {
+  [ "$2" = "$3" ] || { echo "$1: expected '$2', but got '$3'"; exit 1; }
+}
+
+generate '
+  print "antisymmetric F_ij"
+  for (n = 0; n < 50000; n++) printf "+ 1/3 F_ab u^a v^b - 1/6 v^c F_cd u^d "
+' > in
+expect_equal '100,000 terms' '25000 F_{ij} u^i v^j' "$("$PROGRAM" in)"
+
+generate '
+  for (n = 0; n < 1000; n++) printf "M^%s_%s ", name(n), name((n + 1) % 1000)
+  printf "- "
+  for (n = 0; n < 1000; n++) printf "M^%s_%s ", name((n + 7) % 1000), name(n)
+' > in
+expect_equal 'a trace of 1,000 matrices, in two orders' 0 "$("$PROGRAM" in)"
+
+generate '
+  for (n = 0; n < 100; n++) { all = all " " name(n); vectors = vectors " v^" name(n) }
+  print "symmetric S_{" all "}"
+  print "S_{" all "}" vectors " -" vectors " S_{" all "}"
+' > in
+expect_equal '100 interchangeable factors' 0 "$("$PROGRAM" in)"
+
+# Each of the 7! orders of the indices adds 1.
+echo 'antisymmetric e_abcdefg; e^abcdefg e_abcdefg' | "$PROGRAM" --dimension 7 > out
+expect_equal '823,543 products' '  = 5040 e^{1234567} e_{1234567}' "$(tail -n 1 out)"
+
+echo 'A^i_j B^j_k' | "$PROGRAM" --dimension 50 > out
+expect_equal 'a product of 50 by 50 matrices' 2501 "$(grep -c '' out)"
