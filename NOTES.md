@@ -17,3 +17,23 @@
 5. What's printed has the same value as what I wrote, whether it's tidied or spelled out.
 6. Terms that differ only in the names of summed indices, the order of factors and declared swaps
    are combined, and a term that equals its own negative disappears.
+
+## Other rules that a user would notice
+- A tensor is known by its name and its number of indices, so `R`, `R_{ij}` and `R^i_{jkl}` can be
+  used together, and a declaration covers just one of them.
+- A declaration holds for the whole input, wherever it's written, and for indices at any height.
+- Declarations that share an index are merged. If one is symmetric and the other antisymmetric,
+  they're refused, since only a zero tensor is both.
+- Only swaps of two indices can be declared, so the Riemann tensor's exchange of pairs and its
+  cyclic identity aren't used.
+- A term is checked even if its coefficient is 0, so `A^i + 0` is refused.
+- Only the first mistake that's found in a statement is reported. After one in the notation, the
+  rest of that line is skipped.
+- Summed indices are renamed i, j, k and so on, or μ, ν, ρ and so on if every letter in the sum is
+  Greek. Free letters are skipped, and primes are added when the letters run out.
+- Latin and Greek indices run over the same numbers.
+- Terms and factors are sorted by name, with capitals first. Indices that may swap are sorted up
+  before down, and then numbers before letters.
+- With `--dimension`, a component outside the range is a mistake, and a sum that tidies to 0 has no
+  component lines.
+- `1e3` and `A^iB_i` are refused, since each could be read in two ways.
