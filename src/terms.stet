@@ -35,11 +35,7 @@ pub fn Index.partner(self) -> Index {
   Index { height: if @height == :up { :down } else { :up }, label: @label }
 }
 
-pub fn Term.indices(self) -> List<Index> {
-  claim result == @factors.flat_map(factor => factor.indices)
-
-  @factors.flat_map(factor => factor.indices)
-}
+pub fn Term.indices(self) -> List<Index> { @factors.flat_map(factor => factor.indices) }
 
 // The standard order of indices: up before down, and then numbers before letters.
 pub type IndexOrder = (Int, Int, Int, Char)
