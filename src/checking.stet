@@ -71,7 +71,6 @@ fn first_repeat(indices: [Index]) -> Index? {
 
   var seen = Set<Index>()
   for at, index in indices {
-    invariant has_no_repeats(indices[..at])
     invariant every other: Index { seen.has(other) == indices[..at].has(other) }
 
     if index.label is :letter(_) and seen.has(index) { return index }

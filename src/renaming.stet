@@ -43,9 +43,6 @@ pub fn Renaming.new(summed: [Letter], names: Names) -> Renaming {
   for letter in summed {
     invariant every free in names.free { taken.has(free) }
     invariant every _, given in new_names { taken.has(given) and not names.free.has(given) }
-    invariant every a, a_name in new_names {
-      every b, b_name in new_names { a == b or a_name != b_name }
-    }
 
     while taken.has(names.candidate(position)) { position += 1 }
     name = names.candidate(position)

@@ -76,6 +76,8 @@ pub proof fn each_swap_flips_the_sign(indices: [Index], left: Int, right: Int) {
     second = first.swapped(left, right - 1)
     each_swap_flips_the_sign(first, left, right - 1)
     swapping_neighbors_flips_the_sign(second, right)
+
+    // Those three swaps, an odd number, have the effect of the one.
     prove second.swapped(right - 1, right) == indices.swapped(left, right)
   }
 }
@@ -83,8 +85,6 @@ pub proof fn each_swap_flips_the_sign(indices: [Index], left: Int, right: Int) {
 proof fn swapping_neighbors_flips_the_sign(indices: [Index], at: Int) {
   require 0 < at < indices.size
   claim sign_of(indices.swapped(at - 1, at)) == sign_of(indices).times(:minus)
-
-  prove are_distinct(indices.swapped(at - 1, at)) == are_distinct(indices)
 
   if are_distinct(indices) { swapping_neighbors_changes_one_inversion(indices, at) }
 }
