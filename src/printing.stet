@@ -2,8 +2,6 @@
 import ./greek
 import ./terms { Factor, Index, Label, Letter, Term }
 
-const non_letters = ascii_set_where(byte => not byte.is_letter())
-
 pub fn sum_text(sum: [Term]) -> Text {
   if sum.is_empty() { return "0" }
 
@@ -46,8 +44,13 @@ fn run_text(run: [Index]) -> Text {
 
   // Without a space, the indices p and i would be read back as π.
   joined = labels.join("")
-  spells_greek = joined.split_in(non_letters).any(word => greek.letter_named(word) is not none)
-  if spells_greek { "\{{labels.join(" ")}}" } else { "\{{joined}}" }
+  if spells_greek(joined) { "\{{labels.join(" ")}}" } else { "\{{joined}}" }
+}
+
+// The parser ends a word at anything but a Latin letter, so "αpi" has the word "pi".
+fn spells_greek(text: Str) -> Bool {
+  words = text.bytes.split_where(byte => not byte.is_letter())
+  words.any(word => greek.letter_named(word.utf8_lossy()) is not none)
 }
 
 pub fn index_text(index: Index) -> Text { "{index.height.mark}{label_text(index.label)}" }
