@@ -6,7 +6,7 @@ import ./symmetries { Declaration, Group, Symmetry }
 import ./terms { Factor, Label, Term }
 import ./tokens
 
-const name_bytes = ascii_set_where(byte => byte.is_letter() or byte.is_digit())
+const name_bytes = ascii_set_where(byte => byte.is_letter() or byte.is_digit() or byte == '\'')
 
 // A term, and the offset in the input at which it starts.
 pub data WrittenTerm { offset: Size, term: Term }

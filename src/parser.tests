@@ -15,6 +15,11 @@ test "a statement ends at a semicolon, or at a line that doesn't end with a sign
   expect reread(each("", " \n", "# only a comment")) == []
 }
 
+test "a name that only starts with a keyword is a tensor's, wherever it stands" {
+  name = each("symmetric'", "antisymmetric2", "symmetrical")
+  expect reread("{name} + 2 {name}") == ["{name} + 2 {name}"]
+}
+
 test "each line's mistake is found" {
   expect parse("a +\n(b + c)\nd\ne / 2\nf * 2\ng -").mistakes == [
     Mistake { offset: 4, message: "expected a number or a tensor, but found '('" },

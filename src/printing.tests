@@ -38,7 +38,10 @@ test "Latin letters that spell a Greek one are kept apart beside Greek letters t
 
 // Each word stands for one index for each of its letters. Most of them spell a Greek letter.
 const words: List<Text> = ["pi", "mu", "eta", "Xi", "th", "a", "B", "α", "ς", "Ω"]
-const tensor_names: List<Text> = ["T", "Ric", "Γ", "μ2", "x2'", "e", "E3", "in", "symmetric2"]
+
+const tensor_names: List<Text> = [
+  "T", "Ric", "Γ", "μ2", "x2'", "e", "E3", "in", "symmetric2", "symmetric'",
+]
 
 // Returns indices of both alphabets, with primes and components of any length.
 fn random_indices(edit rng: Rng) -> List<Index> {
