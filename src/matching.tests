@@ -1,16 +1,18 @@
 // Checks that terms which are equal are found to be equal, and that zero terms are found too.
 import random { Rng }
 import ./helpers
-import ./samples { Mark, Tensor }
+import ./samples { Mark, Supply, Tensor }
 
-fn tidied(sign: Int, product: [Tensor]) -> Text {
-  helpers.answer("{samples.declarations}{sign} {samples.product_text(product)}")
+fn term_text(edit rng: Rng, sign: Int, product: [Tensor]) -> Text {
+  "{if sign < 0 { "-" } else { "+" }} 1{samples.product_text(edit rng, product)}"
 }
 
+fn tidied(sum: Str) -> Text { helpers.answer(samples.declarations + sum) }
+
 // Renames, reorders and swaps at random, and returns the sign that this costs.
-fn disguise(edit rng: Rng, edit product: List<Tensor>, free: [Mark]) -> Int {
+fn disguise(edit rng: Rng, edit product: List<Tensor>, free: [Mark], supply: Supply) -> Int {
   summed = samples.summed_names(product)
-  product = samples.renamed(product, summed, samples.random_letters(edit rng, summed.size, free))
+  product = samples.renamed(product, summed, supply.random_letters(edit rng, summed.size, free))
   rng.shuffle(edit product)
 
   var sign = 1
@@ -27,20 +29,28 @@ fn disguise(edit rng: Rng, edit product: List<Tensor>, free: [Mark]) -> Int {
   sign
 }
 
-fn expect_disguises_to_match(edit rng: Rng, take product: List<Tensor>, free: [Mark]) {
-  expected = tidied(1, product)
-  var sign = 1
+fn expect_disguises_to_match(edit rng: Rng, product: [Tensor], free: [Mark], supply: Supply) {
+  original = term_text(edit rng, 1, product)
+  expected = tidied(original)
+  var disguised = copy product, sign = 1
   for _ in 0..3 {
-    sign *= disguise(edit rng, edit product, free)
-    expect tidied(sign, product) == expected
+    sign *= disguise(edit rng, edit disguised, free, supply)
+
+    // The alphabet of an answer depends on its sum's, so two that differ have to share a sum.
+    if samples.has_latin_letter(disguised) == samples.has_latin_letter(product) {
+      expect tidied(term_text(edit rng, sign, disguised)) == expected
+    } else {
+      expect tidied("{original} {term_text(edit rng, -sign, disguised)}") == "0"
+    }
   }
 }
 
 test "a term has one standard form, however it's written" (seed: u64) {
   var rng = random.new(seed)
-  free = samples.random_free(edit rng)
-  product = samples.random_product(edit rng, free, max_summed: 12)
-  expect_disguises_to_match(edit rng, product, free)
+  supply = samples.random_supply(edit rng, samples.random_components(edit rng))
+  free = supply.random_free(edit rng)
+  product = supply.random_product(edit rng, free, max_summed: 12)
+  expect_disguises_to_match(edit rng, product, free, supply)
 }
 
 // Copies of one tensor, each with the same heights, can only be told apart by searching.
@@ -48,7 +58,8 @@ test "a term whose factors all look alike has one standard form" (seed: u64) {
   var rng = random.new(seed)
   kind = samples.kind_named(["Q", "R", "W", "F"][rng.below(4)])
   count = rng.between(2, 10)
-  var uppers = samples.random_letters(edit rng, count * kind.rank / 2, [])
+  supply = samples.random_supply(edit rng, [])
+  var uppers = supply.random_letters(edit rng, count * kind.rank / 2, [])
   var lowers = rng.sample(uppers, uppers.size)
   rng.shuffle(edit lowers)
   product = List.filled_by(count, _ => Tensor {
@@ -60,7 +71,7 @@ test "a term whose factors all look alike has one standard form" (seed: u64) {
     }),
   })
 
-  expect_disguises_to_match(edit rng, product, [])
+  expect_disguises_to_match(edit rng, product, [], supply)
 }
 
 fn permutations(names: [Text]) -> List<List<Text>> {
@@ -85,7 +96,8 @@ fn equals_its_negative(product: [Tensor]) -> Bool {
 
 test "a term disappears exactly when it equals its own negative" (seed: u64) {
   var rng = random.new(seed)
-  free = samples.random_free(edit rng)
-  product = samples.random_product(edit rng, free, max_summed: 5)
-  expect (tidied(1, product) == "0") == equals_its_negative(product)
+  supply = samples.random_supply(edit rng, samples.random_components(edit rng))
+  free = supply.random_free(edit rng)
+  product = supply.random_product(edit rng, free, max_summed: 5)
+  expect (tidied(term_text(edit rng, 1, product)) == "0") == equals_its_negative(product)
 }

@@ -1,7 +1,7 @@
 // Makes random terms for the model's tests, and writes them as input. It uses none of the program.
 import random { Rng }
 
-// `name` is a letter, or a digit for a component.
+// `name` is a letter with any primes, or a component's number.
 pub data Mark { is_up: Bool, name: Text }
 
 Mark is Ordered
@@ -37,23 +37,50 @@ pub fn kind_named(name: Str) -> Kind {
   kinds.first_where(kind => kind.name == name) else panic("no such tensor")
 }
 
-// Free indices are often the letters that the program would like to use for summed ones.
-pub fn random_free(edit rng: Rng) -> List<Mark> {
-  names: List<Text> = ["i", "j", "k", "a"]
-  rng.sample(names, rng.below(3)).map(name => Mark { is_up: rng.chance(0.5), name })
+// What a sum's indices are drawn from.
+pub data Supply { free: List<Text>, summed: List<Text>, components: List<Int> }
+
+// Free indices are often the letters that the program would like to use for summed ones. Some, such
+// as p and i, spell a Greek letter when they're side by side.
+const latin_free = "i j k a p i' j''"
+const greek_free = "μ ν ρ α μ' ν''"
+const latin_summed = "a b c i j k l m n p q r s t u v w x y z A B C D E F G H i' j' j'' a'"
+const greek_summed = "α β γ δ ε η θ κ λ μ ν ξ π ρ σ ς τ φ χ ψ ω Γ Ω μ' ν' ν'' α'"
+
+// Returns Latin letters, Greek ones or both.
+pub fn random_supply(edit rng: Rng, components: [Int]) -> Supply {
+  (free, summed): (Text, Text) = match rng.below(3) {
+    0 => (latin_free, latin_summed)
+    1 => (greek_free, greek_summed)
+    else => ("{latin_free} {greek_free}", "{latin_summed} {greek_summed}")
+  }
+
+  Supply {
+    free: free.words().map(word => copy word),
+    summed: summed.words().map(word => copy word),
+    components,
+  }
+}
+
+// Returns two or three numbers, so that they often repeat. Their order as text isn't their order.
+pub fn random_components(edit rng: Rng) -> List<Int> {
+  rng.sample([0, 1, 2, 9, 10, 12, 100, Int.max_value()], rng.between(2, 3))
+}
+
+pub fn Supply.random_free(self, edit rng: Rng, max_count: Size = 3) -> List<Mark> {
+  rng.sample(@free, rng.below(max_count + 1)).map(name => Mark { is_up: rng.chance(0.5), name })
 }
 
 // Returns letters for summed indices.
-pub fn random_letters(edit rng: Rng, count: Size, free: [Mark]) -> List<Text> {
-  letters = "abcijklmnpqrstuvwxyzABCDEFGH".char_list().map(letter => "{letter}")
-  rng.sample(letters.filter(letter => not free.any(mark => mark.name == letter)), count)
+pub fn Supply.random_letters(self, edit rng: Rng, count: Size, free: [Mark]) -> List<Text> {
+  rng.sample(@summed.filter(letter => not free.any(mark => mark.name == letter)), count)
 }
 
 // Returns a product with these free indices, and at most `max_summed` summed ones. It draws on only
 // two kinds of tensor, so that they often repeat.
-pub fn random_product(edit rng: Rng, free: [Mark], max_summed: Size) -> List<Tensor> {
+pub fn Supply.random_product(self, edit rng: Rng, free: [Mark], max_summed: Size) -> List<Tensor> {
   var marks = copy free
-  for name in random_letters(edit rng, rng.below(max_summed + 1), free) {
+  for name in @random_letters(edit rng, rng.below(max_summed + 1), free) {
     marks.extend([Mark { is_up: true, name }, Mark { is_up: false, name }])
   }
 
@@ -61,20 +88,48 @@ pub fn random_product(edit rng: Rng, free: [Mark], max_summed: Size) -> List<Ten
   var chosen = List<Kind>()
   while chosen.sum(kind => kind.rank) < marks.size { chosen.push(palette[rng.below(2)]) }
   while marks.size < chosen.sum(kind => kind.rank) {
-    marks.push(Mark { is_up: rng.chance(0.5), name: "{rng.between(1, 2)}" })
+    number = @components[rng.below(@components.size)]
+    marks.push(Mark { is_up: rng.chance(0.5), name: "{number}" })
   }
 
   rng.shuffle(edit marks)
   chosen.map(kind => Tensor { name: kind.name, marks: marks.split_off(marks.size - kind.rank) })
 }
 
-pub fn product_text(product: [Tensor]) -> Text {
-  product
-    .map(tensor => {
-      marks = tensor.marks.map(mark => "{if mark.is_up { "^" } else { "_" }}{mark.name}")
-      tensor.name + marks.join("")
-    })
-    .join(" ")
+// Writes a product as input, in any of the ways that README.md allows.
+pub fn product_text(edit rng: Rng, product: [Tensor]) -> Text {
+  var text = ""
+  for tensor in product {
+    text.add(if rng.chance(0.2) { " * " } else { " " })
+    text.add(tensor.name)
+    for run in tensor.marks.chunks_by(mark => mark.is_up) {
+      height = if run[0].is_up { "^" } else { "_" }
+      names = run.map(mark => spelling(edit rng, mark.name))
+      text.add(
+        if rng.chance(0.5) { "{height}\{{names.join(" ")}}" } else { height + names.join(height) }
+      )
+      if rng.chance(0.1) { text.add("\{}") }
+    }
+  }
+
+  text
+}
+
+fn spelling(edit rng: Rng, name: Str) -> Text {
+  if name.to_int() is some(number) and (number > 9 or rng.chance(0.1)) { return "({name})" }
+
+  var text = copy name
+  for (letter, word) in [("α", "alpha"), ("μ", "mu"), ("ν", "nu"), ("ρ", "rho"), ("Γ", "Gamma")] {
+    if rng.chance(0.5) {
+      text = text.replace(letter, if rng.chance(0.5) { word } else { `\` + word })
+    }
+  }
+
+  text
+}
+
+pub fn has_latin_letter(product: [Tensor]) -> Bool {
+  product.any(tensor => tensor.marks.any(mark => mark.name[0].is_letter()))
 }
 
 pub fn summed_names(product: [Tensor]) -> List<Text> {

@@ -1,41 +1,53 @@
 // Gives each component of each tensor a number, and checks that no answer changes a sum's value.
-import random
+import random { Rng }
 import ./expansion { Space }
 import ./helpers
 import ./parser
-import ./printing
-import ./samples { Mark, Tensor }
+import ./samples { Mark, Supply, Tensor }
+import ./terms { Label }
 
 // A coefficient is a whole number of sixths, so that the model needs no fractions.
 data Summand { sixths: Int, product: List<Tensor> }
 
-// The numbers obey the declared symmetries, and are otherwise arbitrary.
+// The numbers obey the declared symmetries, and are otherwise arbitrary. Long products of them are
+// worked out modulo 2^64, so they're odd, or such a product would always come to 0.
 fn component_value(take tensor: Tensor) -> Int {
   sign = samples.sort_marks(edit tensor)
   var hash = 0
-  for byte in samples.product_text([tensor]).bytes { hash = (hash * 131 + byte) % 1_000_003 }
-  sign * (hash % 23 + 1)
+  for byte in "{tensor}".bytes { hash = (hash * 131 + byte) % 1_000_003 }
+  sign * (2 * hash + 1)
 }
 
-fn product_value(product: [Tensor], dimension: Int) -> Int {
+// Each summed index runs over `range`.
+fn product_value(product: [Tensor], range: [Int]) -> Int {
   if samples.summed_names(product).first() is some(name) {
     var total = 0
-    for number in 1..=dimension {
-      total += product_value(samples.renamed(product, [name], ["{number}"]), dimension)
+    for number in range {
+      total = total +% product_value(samples.renamed(product, [name], ["{number}"]), range)
     }
 
     return total
   }
 
   var value = 1
-  for tensor in product { value *= component_value(tensor) }
+  for tensor in product { value = value *% component_value(tensor) }
   value
 }
 
-fn sum_value(sum: [Summand], free: [Text], numbers: [Text], dimension: Int) -> Int {
-  sum.sum(
-    each => each.sixths * product_value(samples.renamed(each.product, free, numbers), dimension)
-  )
+fn sum_value(sum: [Summand], free: [Text], numbers: [Text], range: [Int]) -> Int {
+  var total = 0
+  for Summand { sixths, product } in sum {
+    total = total +% sixths *% product_value(samples.renamed(product, free, numbers), range)
+  }
+
+  total
+}
+
+fn mark_name(label: Label) -> Text {
+  match label {
+    :component(number) => "{number}"
+    :letter(letter) => "{letter.base}" + "'".repeat(letter.primes)
+  }
 }
 
 fn read_answer(text: Str) -> List<Summand> {
@@ -50,7 +62,7 @@ fn read_answer(text: Str) -> List<Summand> {
       name: factor.name,
       marks: factor.indices.map(index => Mark {
         is_up: index.height == :up,
-        name: printing.label_text(index.label),
+        name: mark_name(index.label),
       }),
     })
 
@@ -58,45 +70,88 @@ fn read_answer(text: Str) -> List<Summand> {
   })
 }
 
-test "an answer and its components have the value of what was written" (seed: u64) {
-  var rng = random.new(seed)
-  free = samples.random_free(edit rng)
-  sum = List.filled_by(rng.between(1, 4), _ => Summand {
+fn random_sum(edit rng: Rng, supply: Supply, free: [Mark], max_summed: Size) -> List<Summand> {
+  List.filled_by(rng.between(1, 4), _ => Summand {
     sixths: rng.between(-6, 6),
-    product: samples.random_product(edit rng, free, max_summed: 3),
+    product: supply.random_product(edit rng, free, max_summed),
   })
+}
 
-  input = samples.declarations
-    + sum
-      .map(each => {
-        sign = if each.sixths < 0 { "-" } else { "+" }
-        "{sign} {each.sixths.abs()}/6 {samples.product_text(each.product)}"
-      })
-      .join(" ")
+fn input_text(edit rng: Rng, sum: [Summand]) -> Text {
+  var text = copy samples.declarations
+  for Summand { sixths, product } in sum {
+    size = sixths.abs()
+    number = if rng.chance(0.5) { "{size}/6" } else { "{size / 2}.{size % 2 * 5}/3" }
+    text.add(
+      " {if sixths < 0 { "-" } else { "+" }} {number}{samples.product_text(edit rng, product)}"
+    )
+  }
 
-  dimension = rng.between(2, 3)
-  lines = helpers.answers(input, Space.new(dimension, false))
-  tidied = read_answer(lines[0])
-  names = free.map(mark => mark.name).sorted()
-  component_count = dimension.pow(names.size)
-  expect lines.size == if lines[0] == "0" { 1 } else { 1 + component_count }
+  text
+}
 
-  for component in 0..component_count {
-    numbers = List.filled_by(names.size, at => {
-      "{component / dimension.pow(names.size - 1 - at) % dimension + 1}"
-    })
+// Lists every choice of `count` numbers. The last one changes fastest.
+fn choices(range: [Int], count: Int) -> List<List<Text>> {
+  if count == 0 { return [[]] }
+  choices(range, count - 1).flat_map(start => range.map(number => start + ["{number}"]))
+}
 
-    expected = sum_value(sum, names, numbers, dimension)
-    expect sum_value(tidied, names, numbers, dimension) == expected
-    if lines[0] == "0" { continue }
+test "an answer has the value of what was written" (seed: u64) {
+  var rng = random.new(seed)
+  range = samples.random_components(edit rng)
+  supply = samples.random_supply(edit rng, range)
+  free = supply.random_free(edit rng, max_count: 4)
+  sum = random_sum(edit rng, supply, free, max_summed: 4)
+  answer = helpers.answer(input_text(edit rng, sum))
 
-    choices = List.filled_by(names.size, at => "{names[at]}={numbers[at]}").join(" ")
-    heading: Text = if names.is_empty() { "  = " } else { "  {choices}: " }
-    spelled_out = read_answer(lines[1 + component].strip_prefix(heading) else panic("no heading"))
-    expect spelled_out.all(each => samples.summed_names(each.product).is_empty())
-    expect sum_value(spelled_out, [], [], dimension) == expected
+  names = free.map(mark => mark.name)
+  for _ in 0..2 {
+    numbers = names.map(_ => "{range[rng.below(range.size)]}")
+    expect sum_value(read_answer(answer), names, numbers, range)
+      == sum_value(sum, names, numbers, range)
   }
 
   // An answer is valid input, and has nothing left to tidy.
+  expect helpers.answer(samples.declarations + answer) == answer
+}
+
+// A larger dimension gets fewer letters, since each multiplies the work.
+data Scale { dimension: Int, max_free: Size, max_summed: Size }
+
+const scales: List<Scale> = [
+  Scale { dimension: 1, max_free: 3, max_summed: 6 },
+  Scale { dimension: 2, max_free: 3, max_summed: 3 },
+  Scale { dimension: 3, max_free: 2, max_summed: 3 },
+  Scale { dimension: 4, max_free: 2, max_summed: 2 },
+  Scale { dimension: 12, max_free: 1, max_summed: 1 },
+]
+
+test "an answer and its components have the value of what was written" (seed: u64) {
+  var rng = random.new(seed)
+  Scale { dimension, max_free, max_summed } = scales[rng.below(scales.size)]
+  from_zero = rng.chance(0.5)
+  range = List.filled_by(dimension, at => if from_zero { at } else { at + 1 })
+  supply = samples.random_supply(edit rng, range)
+  free = supply.random_free(edit rng, max_free)
+  sum = random_sum(edit rng, supply, free, max_summed)
+
+  lines = helpers.answers(input_text(edit rng, sum), Space.new(dimension, from_zero))
+  tidied = read_answer(lines[0])
+  names = free.map(mark => mark.name).sorted_by(name => (name.count("'"), name[..]))
+  components = choices(range, names.size)
+  expect lines.size == if lines[0] == "0" { 1 } else { 1 + components.size }
+
+  for component, numbers in components {
+    expected = sum_value(sum, names, numbers, range)
+    expect sum_value(tidied, names, numbers, range) == expected
+    if lines[0] == "0" { continue }
+
+    chosen = List.filled_by(names.size, at => "{names[at]}={numbers[at]}").join(" ")
+    heading: Text = if names.is_empty() { "  = " } else { "  {chosen}: " }
+    spelled_out = read_answer(lines[1 + component].strip_prefix(heading) else panic("no heading"))
+    expect spelled_out.all(each => samples.summed_names(each.product).is_empty())
+    expect sum_value(spelled_out, [], [], range) == expected
+  }
+
   expect helpers.answer(samples.declarations + lines[0]) == lines[0]
 }
