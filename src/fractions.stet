@@ -17,8 +17,25 @@ pub fn Fraction.whole(number: Int) -> Fraction {
   Fraction { numerator: Integer.from_int(number), denominator: Integer.from_int(1) }
 }
 
-// Reads digits with an optional decimal point between them, such as "12" or "0.25".
+// Digits with an optional decimal point between them, such as "12" or "0.25".
+pub spec fn is_decimal(text: [u8]) -> Bool {
+  point = text.find('.') else text.size
+  point > 0
+    and point != text.size - 1
+    and every at, byte in text { at == point or '0' <= byte <= '9' }
+}
+
+// Says that a fraction is worth a decimal's digits, divided by 10 for each one after the point.
+pub spec fn Fraction.is_worth_decimal(self, text: [u8]) -> Bool {
+  point = text.find('.') else return @is_ratio(value_of_digits(text, 10), 1)
+  decimals = text[point + 1..]
+  @is_ratio(value_of_digits(text[..point] + decimals, 10), big.power(10, decimals.size))
+}
+
 pub fn Fraction.parse_decimal(text: Str) -> Fraction? {
+  claim (result is not none) == is_decimal(text)
+  claim if result is some(number) { number.is_worth_decimal(text) }
+
   (whole_digits, after_point) = text.cut('.')
   if whole_digits.is_empty() or after_point == "" { return none }
 
@@ -33,7 +50,11 @@ pub fn Fraction.is_zero(self) -> Bool {
   @numerator.is_zero()
 }
 
-pub fn Fraction.is_negative(self) -> Bool { @numerator.negative }
+pub fn Fraction.is_negative(self) -> Bool {
+  claim result == (@numerator.value() < 0)
+
+  @numerator.sign() < 0
+}
 
 pub fn Fraction.negated(take self) -> Fraction {
   claim result.is_ratio(-(old self).numerator.value(), (old self).denominator.value())
@@ -69,6 +90,10 @@ pub fn Fraction.divided_by(self, divisor: Fraction) -> Fraction? {
 
 // Writes the fraction without its sign, as in "3" or "2/3".
 pub fn Fraction.magnitude_text(self) -> Text {
+  spec top = decimal(@numerator.value().abs())
+  claim result
+    == if @denominator.value() == 1 { top } else { top + "/" + decimal(@denominator.value()) }
+
   magnitude = @numerator.magnitude
   if @denominator.to_int() == 1 { "{magnitude}" } else { "{magnitude}/{@denominator}" }
 }

@@ -48,6 +48,10 @@ pub fn read_coefficient(edit input: Scanner) -> Fraction {
 }
 
 fn read_decimal(edit input: Scanner) -> Fraction {
+  claim if succeeds {
+    result.is_worth_decimal((old input.rest).bytes[..old input.rest.size - input.rest.size])
+  }
+
   if not is_at_digit(input) { fail unexpected(input, "a number") }
 
   offset = input.offset()
