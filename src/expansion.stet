@@ -3,7 +3,8 @@ import ./forms
 import ./renaming { Names }
 import ./symmetries { Symmetries }
 import ./terms { Component, Factor, Letter, Term }
-import ./tidying { Total }
+import ./tidying
+import ./totals { Total }
 
 pub type Dimension = Int where 1 <= it
 

@@ -62,11 +62,15 @@ pub fn Fraction.negated(take self) -> Fraction {
   Fraction { numerator: @numerator.neg(), denominator: @denominator }
 }
 
-pub fn Fraction.plus(self, other: Fraction) -> Fraction {
-  claim result.is_ratio(
-    @numerator.value() * other.denominator.value() + other.numerator.value() * @denominator.value(),
-    @denominator.value() * other.denominator.value(),
+pub spec fn Fraction.is_sum(self, a: Fraction, b: Fraction) -> Bool {
+  @is_ratio(
+    a.numerator.value() * b.denominator.value() + b.numerator.value() * a.denominator.value(),
+    a.denominator.value() * b.denominator.value(),
   )
+}
+
+pub fn Fraction.plus(self, other: Fraction) -> Fraction {
+  claim result.is_sum(self, other)
 
   in_lowest_terms(
     @numerator.mul(other.denominator).add(other.numerator.mul(@denominator)),
