@@ -1,4 +1,6 @@
 // Which indices of each tensor may swap, and what a swap does to the sign.
+part proofs/symmetries
+
 import ./signs { Sign }
 import ./terms { Factor }
 
@@ -9,31 +11,122 @@ pub data Group { symmetry: Symmetry, slots: List<Size> }
 
 // A tensor is known by its name and its rank, so R, R_{ij} and R^i_{jkl} are three tensors.
 pub data Declaration { name: Text, rank: Size, group: Group }
+  where not group.slots.is_empty() and group.slots.all(slot => slot < rank)
 
 // A slot would be in both a symmetric and an antisymmetric group, which only a zero tensor allows.
 pub type Contradiction {}
 
-// A tensor's groups share no slots, and each lists its slots in rising order.
-pub type Symmetries { groups: Map<(Text, Size), List<Group>> }
+pub spec fn Group.overlaps(self, other: Group) -> Bool {
+  any slot in @slots { other.slots.has(slot) }
+}
 
-pub fn Symmetries.new() -> Symmetries { Symmetries { groups: Map() } }
+// A group lists some of a tensor's slots, in rising order.
+pub spec fn Group.fits(self, rank: Int) -> Bool {
+  @slots.size > 0 and every later, slot in @slots {
+    slot < rank and every earlier in 0..later { @slots[earlier] < slot }
+  }
+}
+
+// One tensor's groups share no slots.
+pub spec fn are_valid(groups: [Group], rank: Int) -> Bool {
+  every later, group in groups {
+    group.fits(rank) and every earlier in 0..later { not groups[earlier].overlaps(group) }
+  }
+}
+
+pub spec fn may_swap(groups: [Group], symmetry: Symmetry, a: Size, b: Size) -> Bool {
+  any group in groups {
+    group.symmetry == symmetry and group.slots.has(a) and group.slots.has(b)
+  }
+}
+
+// A slot is in a new group, or may already swap with one that is.
+spec fn is_joined(slot: Size, added: Group, groups: [Group]) -> Bool {
+  added.slots.has(slot) or any group in groups { group.slots.has(slot) and group.overlaps(added) }
+}
+
+// `after` allows the swaps of `before`, those of `added`, and no others but what follows from them.
+pub spec fn is_merged(after: [Group], before: [Group], added: Group) -> Bool {
+  every symmetry: Symmetry {
+    every a: Size {
+      every b: Size {
+        is_new =
+          symmetry == added.symmetry and is_joined(a, added, before) and is_joined(b, added, before)
+        may_swap(after, symmetry, a, b) == (is_new or may_swap(before, symmetry, a, b))
+      }
+    }
+  }
+}
+
+pub type Symmetries { groups: Map<(Text, Size), List<Group>> }
+  claim every (_, rank), groups in @groups { are_valid(groups, rank) }
+
+pub spec fn Symmetries.declared(self, name: Text, rank: Size) -> [Group] {
+  @groups.get((name, rank)) else []
+}
+
+pub fn Symmetries.new() -> Symmetries {
+  claim every name: Text {
+    every rank: Size { result.declared(name, rank).is_empty() }
+  }
+
+  Symmetries { groups: Map() }
+}
 
 // Groups that overlap are merged, since their swaps together can exchange any two of their slots.
 pub fn Symmetries.declare(edit self, declaration: Declaration) {
+  spec added = declaration.group
+  spec before = (old self).declared(declaration.name, declaration.rank)
+  claim fails == any group in before { group.overlaps(added) and group.symmetry != added.symmetry }
+
+  claim if succeeds {
+    is_merged(@declared(declaration.name, declaration.rank), before, added)
+  }
+
+  claim every name: Text {
+    every rank: Size {
+      (succeeds and name == declaration.name and rank == declaration.rank)
+        or @declared(name, rank) == (old self).declared(name, rank)
+    }
+  }
+
   Group { symmetry, slots } = declaration.group
   edit groups = @groups.get_or_insert((declaration.name, declaration.rank), [])
   overlapping = groups.filter(group => group.slots.any(slot => slots.has(slot)))
+  prove every group: Group {
+    overlapping.has(group) == (before.has(group) and group.overlaps(added))
+  }
+
   if overlapping.any(group => group.symmetry != symmetry) { fail Contradiction {} }
 
-  var merged = slots + overlapping.flat_map(group => group.slots)
-  merged.sort()
-  merged.dedup()
+  merged = Group { symmetry, slots: all_slots(slots, overlapping) }
+  prove every slot: Size { merged.slots.has(slot) == is_joined(slot, added, before) }
+  prove merged.fits(declaration.rank)
   groups.retain(group => not overlapping.has(group))
-  groups.push(Group { symmetry, slots: merged })
+  proof merging_keeps_groups_valid(before, added, groups, merged, declaration.rank)
+  proof merging_allows_the_right_swaps(before, added, groups, merged, declaration.rank)
+  groups.push(merged)
+}
+
+fn all_slots(slots: [Size], groups: [Group]) -> List<Size> {
+  claim every later, slot in result {
+    every earlier in 0..later { result[earlier] < slot }
+  }
+
+  claim every slot: Size {
+    result.has(slot) == (slots.has(slot) or any group in groups { group.slots.has(slot) })
+  }
+
+  var all = slots + groups.flat_map(group => group.slots)
+  all.sort()
+  all.dedup()
+  all
 }
 
 pub fn Symmetries.groups_of(self, factor: Factor) -> [Group] {
   from self
+  claim result == @declared(factor.name, factor.indices.size)
+  claim are_valid(result, factor.indices.size)
 
   if @groups.get((factor.name, factor.indices.size)) is some(groups) { groups } else { [] }
 }
