@@ -2,7 +2,7 @@
 part proofs/symmetries
 
 import ./signs { Sign }
-import ./terms { Factor }
+import ./terms { Factor, Index }
 
 pub type Symmetry = symmetric | antisymmetric
 
@@ -131,18 +131,83 @@ pub fn Symmetries.groups_of(self, factor: Factor) -> [Group] {
   if @groups.get((factor.name, factor.indices.size)) is some(groups) { groups } else { [] }
 }
 
+pub spec fn Group.indices_in(self, indices: [Index]) -> [Index] {
+  require every slot in @slots { slot < indices.size }
+
+  @slots.map(slot => indices[slot])
+}
+
+pub spec fn are_in_order(indices: [Index]) -> Bool {
+  every later, index in indices {
+    every earlier in 0..later { not (index.order() < indices[earlier].order()) }
+  }
+}
+
+// `after` has each group's own indices in order, and every other index where it was.
+pub spec fn is_sorted_within(groups: [Group], after: [Index], before: [Index]) -> Bool {
+  after.size == before.size
+    and (every group in groups {
+      group.fits(before.size)
+        and is_permutation(group.indices_in(after), group.indices_in(before))
+        and are_in_order(group.indices_in(after))
+    })
+    and every slot, index in before {
+      after[slot] == index or any group in groups { group.slots.has(slot) }
+    }
+}
+
+// Multiplies the signs of the antisymmetric groups' indices.
+pub spec fn sign_within(groups: [Group], indices: [Index]) -> Sign {
+  last = groups.last() else return :plus
+  others = sign_within(groups[..groups.size - 1], indices)
+  if last.symmetry == :symmetric or not last.fits(indices.size) { return others }
+  others.times(signs.sign_of(last.indices_in(indices)))
+}
+
 // Puts the indices of each group in order. The old factor equals the new one times the result.
 pub fn Symmetries.sort_indices(self, edit factor: Factor) -> Sign {
+  spec before = old factor.indices
+  spec groups = @declared(old factor.name, before.size)
+  claim factor.name == old factor.name and is_permutation(factor.indices, before)
+  claim is_sorted_within(groups, factor.indices, before)
+  claim result == sign_within(groups, before)
+
   var sign = Sign.plus
-  for group in @groups_of(factor) {
+  for done, group in @groups_of(factor) {
+    invariant factor.name == old factor.name and is_permutation(factor.indices, before)
+    invariant is_sorted_within(groups[..done], factor.indices, before)
+    invariant sign == sign_within(groups[..done], before)
+
     indices = group.slots.map(slot => factor.indices[slot])
+    prove indices == group.indices_in(before)
     if group.symmetry == :antisymmetric { sign = sign.times(signs.sorting_sign(indices)) }
-    for at, index in indices.sorted_by(each => each.order()) {
-      factor.indices[group.slots[at]] = index
-    }
+    spec unsorted = factor.indices
+    sorted = indices.sorted_by(index => index.order())
+    prove are_in_order(sorted)
+    group.rearrange(edit factor.indices, sorted)
+    proof one_more_group_is_sorted(groups, done, before, unsorted, factor.indices)
   }
 
   sign
+}
+
+// Puts a group's own indices back in another order.
+fn Group.rearrange(self, edit indices: [Index], reordered: [Index]) {
+  proved require @fits(indices.size) and is_permutation(reordered, @indices_in(indices))
+  claim is_permutation(indices, old indices) and @indices_in(indices) == reordered
+  claim every slot, index in old indices { indices[slot] == index or @slots.has(slot) }
+
+  spec before = indices
+  for at, index in reordered {
+    invariant every done in 0..at { indices[@slots[done]] == reordered[done] }
+    invariant every slot, was in before { indices[slot] == was or @slots[..at].has(slot) }
+    invariant every any_index: Index {
+      indices.count_of(any_index) + @indices_in(before)[..at].count_of(any_index)
+        == before.count_of(any_index) + reordered[..at].count_of(any_index)
+    }
+
+    indices[@slots[at]] = index
+  }
 }
 
 // Where an index is in a tensor, as far as swaps can't change it: at a group's first slot, or at
