@@ -12,7 +12,7 @@ pub table Sign.times(self, other: Sign) -> Sign {
   _      | _      => :minus
 }
 
-spec fn are_distinct(indices: [Index]) -> Bool {
+pub spec fn are_distinct(indices: [Index]) -> Bool {
   every later in 0..indices.size {
     every earlier in 0..later { indices[earlier] != indices[later] }
   }

@@ -191,6 +191,60 @@ pub fn Symmetries.sort_indices(self, edit factor: Factor) -> Sign {
   sign
 }
 
+// Two ways to write a tensor that differ by one declared swap are sorted alike. Their signs are
+// opposite if the swap is antisymmetric, and the same if it's symmetric.
+pub proof fn a_declared_swap_only_changes_the_sign(
+  groups: [Group],
+  indices: [Index],
+  symmetry: Symmetry,
+  a: Size,
+  b: Size,
+) {
+  require are_valid(groups, indices.size), a < b < indices.size, may_swap(groups, symmetry, a, b)
+
+  spec swapped = indices.swapped(a, b)
+  claim sign_within(groups, swapped)
+    == sign_within(groups, indices).times(if symmetry == :antisymmetric { :minus } else { :plus })
+  claim every sorted: List<Index> {
+    is_sorted_within(groups, sorted, swapped) == is_sorted_within(groups, sorted, indices)
+  }
+
+  swapping_changes_one_groups_sign(groups, indices, symmetry, a, b)
+  prove every group in groups {
+    is_permutation(group.indices_in(swapped), group.indices_in(indices))
+  } by {
+    swapping_within_a_group(group, indices, a, b)
+  }
+}
+
+// The claims on `sort_indices` leave it just one answer.
+pub proof fn there_is_one_sorted_order(groups: [Group], indices: [Index], a: [Index], b: [Index]) {
+  require is_sorted_within(groups, a, indices), is_sorted_within(groups, b, indices)
+  claim a == b
+
+  prove every group in groups { group.indices_in(a) == group.indices_in(b) } by {
+    permutation_sorted(group.indices_in(a), group.indices_in(b), (x, y) => x.order() < y.order())
+  }
+}
+
+// Where there's nothing to swap, the sign stays. It's zero only for an antisymmetric repeat.
+pub proof fn sorted_groups_keep_their_sign(groups: [Group], indices: [Index]) {
+  require is_sorted_within(groups, indices, indices)
+
+  spec has_repeat = any group in groups {
+    group.symmetry == :antisymmetric and not signs.are_distinct(group.indices_in(indices))
+  }
+
+  claim sign_within(groups, indices) == if has_repeat { :zero } else { :plus }
+
+  if groups.last() is some(last) {
+    sorted_groups_keep_their_sign(groups[..groups.size - 1], indices)
+    if signs.are_distinct(last.indices_in(indices)) {
+      signs.sorted_indices_keep_their_sign(last.indices_in(indices))
+    }
+  }
+}
+
 // Puts a group's own indices back in another order.
 fn Group.rearrange(self, edit indices: [Index], reordered: [Index]) {
   proved require @fits(indices.size) and is_permutation(reordered, @indices_in(indices))

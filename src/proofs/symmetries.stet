@@ -50,3 +50,44 @@ proof fn one_more_group_is_sorted(
 
   prove every group in groups[..done] { group.indices_in(after) == group.indices_in(before) }
 }
+
+proof fn swapping_within_a_group(group: Group, indices: [Index], a: Size, b: Size) {
+  require group.fits(indices.size), a < b < indices.size, group.slots.has(a) == group.slots.has(b)
+
+  spec before = group.indices_in(indices)
+  spec after = group.indices_in(indices.swapped(a, b))
+  claim is_permutation(after, before)
+  claim if group.slots.has(a) {
+    signs.sign_of(after) == signs.sign_of(before).times(:minus)
+  } else {
+    after == before
+  }
+
+  if group.slots.find(a) is some(left) and group.slots.find(b) is some(right) {
+    prove after == before.swapped(left, right)
+    signs.each_swap_flips_the_sign(before, left, right)
+  }
+}
+
+proof fn swapping_changes_one_groups_sign(
+  groups: [Group],
+  indices: [Index],
+  symmetry: Symmetry,
+  a: Size,
+  b: Size,
+) {
+  require a < b < indices.size, are_valid(groups, indices.size)
+  require every group in groups {
+    group.slots.has(a) == group.slots.has(b)
+      and (group.symmetry == symmetry or not group.slots.has(a))
+  }
+
+  claim sign_within(groups, indices.swapped(a, b)) == sign_within(groups, indices).times(
+    if symmetry == :antisymmetric and may_swap(groups, symmetry, a, b) { :minus } else { :plus }
+  )
+
+  if groups.last() is some(last) {
+    swapping_changes_one_groups_sign(groups[..groups.size - 1], indices, symmetry, a, b)
+    swapping_within_a_group(last, indices, a, b)
+  }
+}
