@@ -1,5 +1,5 @@
 // The rules of index notation: which indices are free, and which sums make sense.
-import ./terms { Index, Term }
+import ./terms { Factor, Index, Term }
 
 // No letter is written twice at one height, so none is written three times either.
 pub spec fn has_no_repeats(indices: [Index]) -> Bool {
@@ -18,14 +18,30 @@ pub spec fn is_free(indices: [Index], index: Index) -> Bool {
     and every other in indices { other.label != index.label or other.height == index.height }
 }
 
-pub spec fn written_indices(term: Term) -> [Index] {
-  term.factors.flat_map(factor => factor.indices)
+pub spec fn product_indices(factors: [Factor]) -> [Index] {
+  factors.flat_map(factor => factor.indices)
 }
+
+pub spec fn written_indices(term: Term) -> [Index] { product_indices(term.factors) }
 
 pub spec fn have_same_free_indices(a: Term, b: Term) -> Bool {
   every index: Index {
     is_free(written_indices(a), index) == is_free(written_indices(b), index)
   }
+}
+
+// `after` is as valid as `before`, and has the same free indices at the same heights.
+pub spec fn keeps_free_indices(after: [Index], before: [Index]) -> Bool {
+  has_no_repeats(after) == has_no_repeats(before)
+    and every index: Index { is_free(after, index) == is_free(before, index) }
+}
+
+pub proof fn reordering_keeps_free_indices(after: [Index], before: [Index]) {
+  require is_permutation(after, before)
+  claim keeps_free_indices(after, before)
+
+  permutation_has_same_items(after, before)
+  permutation_all_pairs(after, before, (a, b) => a.label is :component(_) or a != b)
 }
 
 // A sum that follows the rules.

@@ -1,8 +1,11 @@
 // The standard form of a product whose factors stay in the order given.
+part proofs/forms
+
+import ./checking { keeps_free_indices, product_indices }
 import ./renaming { Names, Renaming }
 import ./signs { Sign }
-import ./symmetries { Place, Symmetries }
-import ./terms { Factor, Height, Letter }
+import ./symmetries { Place, Symmetries, is_sorted_within, sign_within }
+import ./terms { Factor, Height, Index, Letter }
 
 // The product that a form came from equals its factors times its sign.
 pub data Form { sign: Sign, factors: List<Factor> }
@@ -47,17 +50,87 @@ pub fn contractions(factors: [Factor], symmetries: Symmetries) -> List<Contracti
   found
 }
 
+pub spec fn renamed_indices(factor: Factor, renaming: Renaming) -> [Index] {
+  factor.indices.map(index => renaming.renamed(index))
+}
+
+// `after` is `before` with each of its indices renamed, and then each group of them sorted.
+pub spec fn is_rewritten(
+  after: Factor,
+  before: Factor,
+  renaming: Renaming,
+  symmetries: Symmetries,
+) -> Bool {
+  groups = symmetries.declared(before.name, before.indices.size)
+  after.name == before.name
+    and (every index in before.indices { renaming.covers(index) })
+    and is_sorted_within(groups, after.indices, renamed_indices(before, renaming))
+}
+
+// Multiplies the signs that the factors gain when they're sorted, once they've been renamed.
+pub spec fn product_sign(factors: [Factor], renaming: Renaming, symmetries: Symmetries) -> Sign {
+  last = factors.last() else return :plus
+  groups = symmetries.declared(last.name, last.indices.size)
+  product_sign(factors[..factors.size - 1], renaming, symmetries)
+    .times(sign_within(groups, renamed_indices(last, renaming)))
+}
+
+// One renaming takes all of the factors to the form's, and the sign is that of the swaps.
+pub spec fn Form.comes_from(
+  self,
+  factors: [Factor],
+  renaming: Renaming,
+  symmetries: Symmetries,
+) -> Bool {
+  @factors.size == factors.size
+    and (every at, factor in factors { is_rewritten(@factors[at], factor, renaming, symmetries) })
+    and @sign == product_sign(factors, renaming, symmetries)
+}
+
 // Renames the summed indices, and sorts the indices that may swap.
 pub fn standard_form(factors: [Factor], symmetries: Symmetries, names: Names) -> Form {
+  claim result.sign == :zero or any renaming: Renaming {
+    renaming.free == names.free and result.comes_from(factors, renaming, symmetries)
+  }
+
+  claim if names.protect(product_indices(factors)) {
+    keeps_free_indices(product_indices(result.factors), product_indices(factors))
+  }
+
   summed = contractions(factors, symmetries)
   renaming = Renaming.new(summed.map(contraction => contraction.letter), names)
-  var form = Form { sign: if has_canceling_pair(summed) { :zero } else { :plus }, factors }
-  for edit factor in form.factors {
-    for edit index in factor.indices { index = renaming.apply(index) }
+  var form = rewrite(factors, renaming, symmetries)
+  proof rewriting_keeps_free_indices(form.factors, factors, renaming, names)
+  if has_canceling_pair(summed) { form.sign = :zero }
+  form
+}
+
+fn rewrite(factors: [Factor], renaming: Renaming, symmetries: Symmetries) -> Form {
+  claim result.comes_from(factors, renaming, symmetries)
+  claim every at, factor in factors {
+    is_permutation(result.factors[at].indices, renamed_indices(factor, renaming))
+  }
+
+  var form = Form { sign: :plus, factors }
+  for at, edit factor in form.factors {
+    invariant form.sign == product_sign(factors[..at], renaming, symmetries)
+    invariant every done in 0..at {
+      is_rewritten(form.factors[done], factors[done], renaming, symmetries)
+        and is_permutation(form.factors[done].indices, renamed_indices(factors[done], renaming))
+    }
+
+    rename(edit factor, renaming)
     form.sign = form.sign.times(symmetries.sort_indices(edit factor))
   }
 
   form
+}
+
+fn rename(edit factor: Factor, renaming: Renaming) {
+  claim factor.name == old factor.name and factor.indices == renamed_indices(old factor, renaming)
+  claim every index in old factor.indices { renaming.covers(index) }
+
+  for edit index in factor.indices { index = renaming.apply(index) }
 }
 
 // Two summed indices that join the same two groups can trade names, with one swap in each group.

@@ -10,9 +10,16 @@ const greek_names: List<Char> = "μνρστφχψω".char_list()
 // What one sum's summed indices may be called.
 pub data Names { free: Set<Letter>, is_greek: Bool }
 
+// None of these indices' free letters will be handed out, or renamed.
+pub spec fn Names.protect(self, indices: [Index]) -> Bool {
+  every index in indices {
+    if index.letter() is some(letter) and checking.is_free(indices, index) { @free.has(letter) }
+  }
+}
+
 pub fn Names.for_sum(sum: CheckedSum) -> Names {
-  claim every index in sum.free {
-    if index.letter() is some(letter) { result.free.has(letter) }
+  claim every letter: Letter {
+    result.free.has(letter) == any index in sum.free { index.letter() == letter }
   }
 
   is_greek = sum.terms.all(term => {
@@ -29,7 +36,7 @@ fn Names.candidate(self, position: Size) -> Letter {
 }
 
 // New names for one term's summed indices.
-pub type Renaming { pub readonly free: Set<Letter>, new_names: Map<Letter, Letter> }
+pub type Renaming { pub readonly free: Set<Letter>, pub readonly new_names: Map<Letter, Letter> }
   claim every _, name in @new_names { not @free.has(name) }
   claim every a, a_name in @new_names {
     every b, b_name in @new_names { a == b or a_name != b_name }
@@ -38,6 +45,7 @@ pub type Renaming { pub readonly free: Set<Letter>, new_names: Map<Letter, Lette
 // Hands out the first names that aren't free to the summed indices, in the order given.
 pub fn Renaming.new(summed: [Letter], names: Names) -> Renaming {
   claim result.free == names.free
+  claim every letter: Letter { result.new_names.has(letter) == summed.has(letter) }
 
   var new_names = Map<Letter, Letter>(), taken = copy names.free, position = 0
   for letter in summed {
@@ -53,7 +61,23 @@ pub fn Renaming.new(summed: [Letter], names: Names) -> Renaming {
   Renaming { free: names.free, new_names }
 }
 
+// An index is a component, is free, or has a new name.
+pub spec fn Renaming.covers(self, index: Index) -> Bool {
+  index.letter() is not some(letter) or @free.has(letter) or @new_names.has(letter)
+}
+
+pub spec fn Renaming.renamed(self, index: Index) -> Index {
+  if index.letter() is some(letter)
+      and not @free.has(letter)
+      and @new_names.get(letter) is some(name) {
+    Index { ..index, label: :letter(name) }
+  } else {
+    index
+  }
+}
+
 pub fn Renaming.apply(self, index: Index) -> Index {
+  claim @covers(index) and result == @renamed(index)
   claim result.height == index.height
   claim if index.letter() is not some(letter) or @free.has(letter) { result == index }
 
@@ -68,5 +92,24 @@ pub fn Renaming.apply(self, index: Index) -> Index {
 pub proof fn renaming_never_captures(renaming: Renaming, a: Index, b: Index) {
   claim if renaming.apply(a) returns new_a and renaming.apply(b) returns new_b {
     (new_a.label == new_b.label) == (a.label == b.label)
+  }
+}
+
+// No free index is lost, captured or added, and no two summed pairs are given one letter.
+pub proof fn renaming_keeps_free_indices(renaming: Renaming, names: Names, indices: [Index]) {
+  require renaming.free == names.free, names.protect(indices)
+  require every index in indices { renaming.covers(index) }
+
+  spec renamed = indices.map(index => renaming.renamed(index))
+  claim checking.keeps_free_indices(renamed, indices)
+
+  prove every a in 0..indices.size {
+    every b in 0..indices.size {
+      (renamed[a].label == renamed[b].label) == (indices[a].label == indices[b].label)
+    }
+  }
+
+  prove every at, index in indices {
+    checking.is_free(renamed, renamed[at]) == checking.is_free(indices, index)
   }
 }

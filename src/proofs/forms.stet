@@ -1,0 +1,46 @@
+// The lemmas behind the claims in forms.stet.
+part of forms
+
+proof fn rewriting_keeps_free_indices(
+  after: [Factor],
+  before: [Factor],
+  chosen: Renaming,
+  names: Names,
+) {
+  require after.size == before.size, chosen.free == names.free
+  require every at, factor in before {
+    is_permutation(after[at].indices, renamed_indices(factor, chosen))
+      and every index in factor.indices { chosen.covers(index) }
+  }
+
+  claim if names.protect(product_indices(before)) {
+    keeps_free_indices(product_indices(after), product_indices(before))
+  }
+
+  if names.protect(product_indices(before)) {
+    renamed = product_indices(before).map(index => chosen.renamed(index))
+    factors_are_renamed_together(after, before, chosen)
+    checking.reordering_keeps_free_indices(product_indices(after), renamed)
+    renaming.renaming_keeps_free_indices(chosen, names, product_indices(before))
+  }
+}
+
+proof fn factors_are_renamed_together(after: [Factor], before: [Factor], chosen: Renaming) {
+  require after.size == before.size
+  require every at, factor in before {
+    is_permutation(after[at].indices, renamed_indices(factor, chosen))
+  }
+
+  claim is_permutation(
+    product_indices(after),
+    product_indices(before).map(index => chosen.renamed(index)),
+  )
+
+  if before.size > 0 {
+    end = before.size - 1
+    factors_are_renamed_together(after[..end], before[..end], chosen)
+    prove product_indices(after) == product_indices(after[..end]) + after[end].indices
+    prove product_indices(before) == product_indices(before[..end]) + before[end].indices
+    map_join(product_indices(before[..end]), before[end].indices, index => chosen.renamed(index))
+  }
+}
