@@ -3,8 +3,11 @@
 // Sorting by name isn't enough, since a tensor can appear many times. So the factors are ranked by
 // what they're summed with. Where that leaves a tie, each factor is tried first in turn, and the
 // least form wins. This is how graphs are given canonical labels.
+part proofs/ordering
+
 import graph { UnionFind }
 import ./forms { Contraction, Form }
+import ./lists { counts_add_up, reordering_pieces_keeps_their_items }
 import ./renaming { Names }
 import ./symmetries { Symmetries }
 import ./terms { Factor, FactorOrder }
@@ -23,6 +26,11 @@ type Piece {
   names: read Names,
 }
 
+// Each position below `count` is listed once.
+spec fn is_order_of(positions: [Size], count: Int) -> Bool {
+  is_permutation(positions.map(position => Int(position)), range_list(0, count))
+}
+
 // One order of a piece's factors, as their positions in the piece, and the form that it gives.
 data Arrangement { positions: List<Size>, form: Form }
 
@@ -30,31 +38,61 @@ fn Arrangement.order(self) -> List<FactorOrder> { terms.product_order(@form.fact
 
 // Returns the factors in their standard order, or none if the product equals its own negative.
 pub fn standard_order(factors: [Factor], symmetries: Symmetries, names: Names) -> List<Factor>? {
+  claim if result is some(ordered) { is_permutation(ordered, factors) }
+
   var pieces = List<(List<FactorOrder>, List<Factor>)>()
-  for joined in split_into_pieces(factors, symmetries) {
+  unordered = split_into_pieces(factors, symmetries)
+  for done, joined in unordered {
+    invariant is_permutation(
+      pieces.flat_map(piece => piece.1),
+      unordered[..done].flat_map(piece => piece),
+    )
+
     contractions = forms.contractions(joined, symmetries)
     piece = Piece { factors: joined, contractions, symmetries, names }
     var orbits = UnionFind.new()
     best = piece.search(piece.refine(piece.first_ranks()), edit orbits) catch _ { return none }
-    pieces.push((best.order(), best.positions.map(position => piece.factors[position])))
+    arranged = best.positions.map(position => piece.factors[position])
+    proof each_factor_is_picked_once(joined, best.positions)
+    prove is_permutation(arranged, joined)
+    pieces.push((best.order(), arranged))
   }
 
+  spec unsorted = pieces
   pieces.sort_by(piece => piece.0[..])
+  proof reordering_pieces_keeps_their_items(pieces, unsorted, piece => piece.1)
   pieces.flat_map(piece => piece.1).sorted_by(factor => factor.name[..])
 }
 
 fn split_into_pieces(factors: [Factor], symmetries: Symmetries) -> List<List<Factor>> {
+  claim is_permutation(result.flat_map(piece => piece), factors)
+
   var joined = UnionFind.new(), pieces = Map<Size, List<Factor>>()
   for contraction in forms.contractions(factors, symmetries) {
     _ = joined.union(contraction.first.factor, contraction.second.factor)
   }
 
-  for position, factor in factors { pieces.get_or_insert(joined.find(position), []).push(factor) }
+  for position, factor in factors {
+    invariant every counted: Factor {
+      pieces.values().sum(piece => piece.count_of(counted)) == factors[..position].count_of(counted)
+    }
+
+    pieces.get_or_insert(joined.find(position), []).push(factor)
+  }
+
+  prove every counted: Factor {
+    pieces.values().flat_map(piece => piece).count_of(counted) == factors.count_of(counted)
+  } by {
+    counts_add_up(pieces.values(), piece => piece, counted)
+  }
+
   pieces.values()
 }
 
 // Ranks the factors by their names, and by the indices that aren't summed.
 fn Piece.first_ranks(self) -> Ranks {
+  claim result.size == @factors.size
+
   rank_by(@factors.map(factor => {
     var fixed = List<(Size, terms.IndexOrder)>()
     for slot, place in @symmetries.places(factor) {
@@ -69,6 +107,8 @@ fn Piece.first_ranks(self) -> Ranks {
 
 // Breaks ties by the ranks of each factor's neighbors, for as long as that breaks any.
 fn Piece.refine(self, take ranks: Ranks) -> Ranks {
+  claim result.size == old ranks.size
+
   loop {
     var keys = ranks.map(rank => (rank, List<(Size, Bool, Size, Size)>()))
     for Contraction { first, second, first_height, .. } in @contractions {
@@ -89,6 +129,8 @@ fn Piece.refine(self, take ranks: Ranks) -> Ranks {
 
 // Breaks a tie in favor of one factor.
 fn Piece.put_first(self, ranks: Ranks, chosen: Size) -> Ranks {
+  claim result.size == ranks.size
+
   @refine(rank_by(List.filled_by(ranks.size, position => (ranks[position], position != chosen))))
 }
 
@@ -97,6 +139,8 @@ fn Piece.put_first(self, ranks: Ranks, chosen: Size) -> Ranks {
 // `orbits` starts empty, and gathers the factors that can trade places under `ranks`. Only one of
 // each orbit has to be tried, or S_{abc…} v^a v^b v^c … would take factorial time.
 fn Piece.search(self, ranks: Ranks, edit orbits: UnionFind) -> Arrangement {
+  claim if succeeds { is_order_of(result.positions, ranks.size) }
+
   tied = first_tie(ranks)
   if tied.is_empty() { return @arrange(ranks) }
 
@@ -129,6 +173,8 @@ fn Piece.sample(self, take ranks: Ranks) -> Arrangement {
 }
 
 fn Piece.arrange(self, ranks: Ranks) -> Arrangement {
+  claim if succeeds { is_order_of(result.positions, ranks.size) }
+
   positions = positions_by(ranks)
   form = forms.standard_form(positions.map(position => @factors[position]), @symmetries, @names)
   if form.sign == :zero { fail EqualsItsNegative {} }
@@ -154,6 +200,8 @@ fn first_tie(ranks: Ranks) -> List<Size> {
 }
 
 fn rank_by<K: Ordered>(keys: [K]) -> Ranks {
+  claim result.size == keys.size
+
   positions = positions_by(keys)
   var ranks: Ranks = List.filled(keys.size, 0)
   for at in 1..positions.size {
@@ -166,6 +214,8 @@ fn rank_by<K: Ordered>(keys: [K]) -> Ranks {
 
 // Lists the positions of the keys, from the least key to the greatest.
 fn positions_by<K: Ordered>(keys: [K]) -> List<Size> {
+  claim is_order_of(result, keys.size)
+
   var positions = List.filled_by(keys.size, position => Size(position))
   positions.sort_with((a, b) => keys[a] < keys[b])
   positions
