@@ -51,6 +51,12 @@ pub type CheckedSum { pub readonly terms: List<Term>, pub readonly free: Set<Ind
     every index: Index { @free.has(index) == is_free(written_indices(term), index) }
   }
 
+// A product could be one more term of the sum.
+pub spec fn CheckedSum.admits(self, factors: [Factor]) -> Bool {
+  indices = product_indices(factors)
+  has_no_repeats(indices) and every index: Index { @free.has(index) == is_free(indices, index) }
+}
+
 pub type Problem = repeated(Index) | different_free(found: Set<Index>, expected: Set<Index>)
 
 // The first term that breaks a rule, by its position in the sum.

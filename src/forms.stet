@@ -87,12 +87,20 @@ pub spec fn Form.comes_from(
     and @sign == product_sign(factors, renaming, symmetries)
 }
 
+pub spec fn Form.is_reached_from(
+  self,
+  factors: [Factor],
+  symmetries: Symmetries,
+  names: Names,
+) -> Bool {
+  any renaming: Renaming {
+    renaming.free == names.free and @comes_from(factors, renaming, symmetries)
+  }
+}
+
 // Renames the summed indices, and sorts the indices that may swap.
 pub fn standard_form(factors: [Factor], symmetries: Symmetries, names: Names) -> Form {
-  claim result.sign == :zero or any renaming: Renaming {
-    renaming.free == names.free and result.comes_from(factors, renaming, symmetries)
-  }
-
+  claim result.sign == :zero or result.is_reached_from(factors, symmetries, names)
   claim if names.protect(product_indices(factors)) {
     keeps_free_indices(product_indices(result.factors), product_indices(factors))
   }

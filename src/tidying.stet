@@ -1,26 +1,70 @@
 // Puts a sum's terms in standard form, and combines those that match.
-import ./checking { CheckedSum }
-import ./forms
+import ./checking { CheckedSum, has_no_repeats, is_free, keeps_free_indices, written_indices }
+import ./forms { Form }
+import ./lists
 import ./ordering
-import ./renaming { Names }
+import ./renaming { Names, Renaming }
 import ./symmetries { Symmetries }
-import ./terms { Term }
-import ./totals { Total }
+import ./terms { Factor, Index, Term }
+import ./totals { Total, is_combined }
+
+spec fn standard_terms(sum: [Term], symmetries: Symmetries, names: Names) -> [Term] {
+  last = sum.last() else return []
+  others = standard_terms(sum[..sum.size - 1], symmetries, names)
+  if standardize(last, symmetries, names) is some(standard) { others + [standard] } else { others }
+}
 
 pub fn tidy(sum: CheckedSum, symmetries: Symmetries) -> List<Term> {
+  claim is_combined(result, standard_terms(sum.terms, symmetries, Names.for_sum(sum)))
+
+  // The answer follows the rules too, and has the free indices of what was written.
+  claim every term in result { sum.admits(term.factors) }
+
   names = Names.for_sum(sum)
   var total = Total.new()
-  for term in sum.terms {
+  for done, term in sum.terms {
+    invariant total.added == standard_terms(sum.terms[..done], symmetries, names)
+    invariant every added in total.added { sum.admits(added.factors) }
+
+    prove names.protect(written_indices(term))
     if standardize(term, symmetries, names) is some(standard) { total.add(standard) }
   }
 
   total.into_terms()
 }
 
+// `after` is `before` with its factors reordered, its summed indices renamed and declared swaps
+// made. Its coefficient is the same, or negated if that's the sign of those swaps.
+pub spec fn is_rewriting(after: Term, before: Term, symmetries: Symmetries, names: Names) -> Bool {
+  numerator = before.coefficient.numerator.value()
+  denominator = before.coefficient.denominator.value()
+  any ordered: List<Factor> {
+    is_permutation(ordered, before.factors) and any form: Form {
+      form.factors == after.factors
+        and form.is_reached_from(ordered, symmetries, names)
+        and match form.sign {
+          :plus => after.coefficient.is_ratio(numerator, denominator)
+          :minus => after.coefficient.is_ratio(-numerator, denominator)
+          :zero => false
+        }
+    }
+  }
+}
+
 // Returns none if the term equals its own negative.
 pub fn standardize(term: Term, symmetries: Symmetries, names: Names) -> Term? {
+  claim if result is some(standard) { is_rewriting(standard, term, symmetries, names) }
+  claim if result is some(standard) and names.protect(written_indices(term)) {
+    keeps_free_indices(written_indices(standard), written_indices(term))
+  }
+
   ordered = try ordering.standard_order(term.factors, symmetries, names)
-  forms.Form { sign, factors } = forms.standard_form(ordered, symmetries, names)
+  proof lists.reordering_pieces_keeps_their_items(ordered, term.factors, factor => factor.indices)
+  proof checking.reordering_keeps_free_indices(
+    checking.product_indices(ordered),
+    written_indices(term),
+  )
+  Form { sign, factors } = forms.standard_form(ordered, symmetries, names)
   match sign {
     :plus => Term { coefficient: term.coefficient, factors }
     :minus => Term { coefficient: term.coefficient.negated(), factors }

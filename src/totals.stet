@@ -66,6 +66,9 @@ pub fn Total.add(edit self, term: Term) {
 // Returns the terms that didn't cancel. They're sorted, so that equal sums are printed alike.
 pub fn Total.into_terms(take self) -> List<Term> {
   claim is_combined(result, (old self).added)
+  claim every term in result {
+    any added in (old self).added { added.factors == term.factors }
+  }
 
   var remaining = List<Term>()
   spec entries = @coefficients.entry_list()
@@ -88,6 +91,12 @@ pub fn Total.into_terms(take self) -> List<Term> {
   remaining.sort_by(term => terms.product_order(term.factors))
   proof permutation_has_same_items(remaining, unsorted)
   proof permutation_distinct(remaining, unsorted, term => term.factors)
+  prove every term in remaining {
+    any added in (old self).added { added.factors == term.factors }
+  } by {
+    absent_product_has_no_coefficient((old self).added, term.factors)
+  }
+
   remaining
 }
 
