@@ -1,4 +1,5 @@
 // Spells out a sum's components for one dimension.
+import ./checking
 import ./forms
 import ./renaming { Names }
 import ./symmetries { Symmetries }
@@ -24,6 +25,10 @@ pub fn Space.new(dimension: Dimension, from_zero: Bool) -> Space {
 
 // Returns a component that the term names and this space doesn't have.
 pub fn Space.missing_component(self, term: Term) -> Component? {
+  claim (result is none) == every index in checking.written_indices(term) {
+    index.label is not :component(number) or @first <= number <= @last
+  }
+
   for index in term.indices() {
     if index.label is :component(number) and not (@first <= number <= @last) { return number }
   }

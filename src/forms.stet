@@ -21,11 +21,32 @@ pub data Contraction { letter: Letter, first: End, second: End, first_height: He
 // Neither a renaming nor a swap changes this.
 fn Contraction.order(self) -> (End, Int, End) { (@first, Int(@first_height), @second) }
 
+pub spec fn times_written(letter: Letter, indices: [Index]) -> Int {
+  indices.count(index => index.label == :letter(letter))
+}
+
+pub spec fn times_listed(letter: Letter, summed: [Contraction]) -> Int {
+  summed.count(contraction => contraction.letter == letter)
+}
+
 // Lists a product's summed indices, in an order that doesn't depend on their names.
 pub fn contractions(factors: [Factor], symmetries: Symmetries) -> List<Contraction> {
+  // A letter that's written twice is listed once, and one that's written once isn't listed.
+  claim every letter: Letter {
+    times_listed(letter, result) == max(times_written(letter, product_indices(factors)) - 1, 0)
+  }
+
   var first_ends = Map<Letter, End>(), found = List<Contraction>()
   for position, factor in factors {
+    invariant are_noted(product_indices(factors[..position]), first_ends, found)
+
     for slot, place in symmetries.places(factor) {
+      invariant are_noted(
+        product_indices(factors[..position]) + factor.indices[..slot],
+        first_ends,
+        found,
+      )
+
       index = factor.indices[slot]
       letter = index.letter() else continue
       end = End { factor: position, place }

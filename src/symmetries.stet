@@ -272,6 +272,8 @@ Place is Ordered
 
 // Returns the place of each of a factor's indices.
 pub fn Symmetries.places(self, factor: Factor) -> List<Place> {
+  claim result.size == factor.indices.size
+
   var places = List.filled_by(factor.indices.size, slot => Place { slot, is_antisymmetric: false })
   for group in @groups_of(factor) {
     place = Place { slot: group.slots[0], is_antisymmetric: group.symmetry == :antisymmetric }

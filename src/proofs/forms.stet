@@ -44,3 +44,11 @@ proof fn factors_are_renamed_together(after: [Factor], before: [Factor], chosen:
     map_join(product_indices(before[..end]), before[end].indices, index => chosen.renamed(index))
   }
 }
+
+// Each letter's first appearance is in `first_ends`, and each later one is in `found`.
+spec fn are_noted(indices: [Index], first_ends: Map<Letter, End>, found: [Contraction]) -> Bool {
+  every letter: Letter {
+    written = times_written(letter, indices)
+    first_ends.has(letter) == (written > 0) and times_listed(letter, found) == max(written - 1, 0)
+  }
+}
