@@ -69,6 +69,8 @@ fn read_declaration(edit input: Scanner, symmetry: Symmetry) -> Declaration {
   tokens.skip_spaces(edit input)
   has_choice = not is_at_statement_end(input)
   slots = if has_choice { read_chosen_slots(edit input, labels) } else { every_slot(labels) }
+
+  // allow(slow-guard): it looks at each slot once, as reading them did.
   Declaration { name: factor.name, rank: labels.size, group: Group { symmetry, slots } }
 }
 
