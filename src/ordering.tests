@@ -1,3 +1,4 @@
+import random
 import ./helpers { answer }
 
 const declared = `symmetric S_abcdefghij; antisymmetric e_ijk; antisymmetric F_ij`
@@ -51,4 +52,45 @@ test "a tie that's left after the first choice is searched too" {
   expect rings_around_a_hub(each([2, 5, 3], [3, 2, 5], [3, 5, 2], [5, 2, 3], [5, 3, 2]))
     == rings_around_a_hub([2, 3, 5])
   expect rings_around_a_hub([2, 4, 4]) != rings_around_a_hub([2, 3, 5])
+}
+
+fn index_name(number: Int) -> Text { "{Char(u8(97 + number % 26))}" + "'".repeat(number / 26) }
+
+fn index_names(numbers: [Int]) -> Text { numbers.map(index_name).join(" ") }
+
+// T's 0 to 15 make the complement of the Shrikhande graph, and 16 to 31 that of the 4 by 4 rook's
+// graph. Every T looks the same in both, even once one of them has been put first.
+fn are_linked(a: Int, b: Int) -> Bool {
+  (down, across) = ((a / 4 - b / 4).floor_mod(4), (a - b).floor_mod(4))
+  is_neighbor = if a < 16 {
+    (down, across) is (0, 0 | 1 | 3) | (1, 0 | 1) | (3, 0 | 3)
+  } else {
+    down == 0 or across == 0
+  }
+
+  a / 16 == b / 16 and not is_neighbor
+}
+
+test "factors that can trade places after one choice aren't assumed to after another" {
+  all = List.filled_by(32, vertex => Int(vertex))
+  links = all.flat_map(a => all.filter(b => are_linked(a, b)).map(b => (a, b)))
+  numbers = List.filled_by(links.size, at => all.size + at)
+  var factors = all.map(vertex => {
+    leaving = index_names(numbers.filter(number => links[number - all.size].0 == vertex))
+    arriving = index_names(numbers.filter(number => links[number - all.size].1 == vertex))
+    "T^\{{leaving}}_\{{arriving} {index_name(vertex)}}"
+  })
+
+  hub = "S^\{{index_names(all)}}"
+  factors.push(hub)
+  tensor = "T_\{{index_names(all[..19])}}"
+  declarations = "symmetric {hub}; symmetric {tensor} in {index_names(all[..9])}; "
+    + "symmetric {tensor} in {index_names(all[9..18])}"
+
+  expected = answer("{declarations}; {factors.join(" ")}")
+  var rng = random.new(1)
+  for _ in 0..30 {
+    rng.shuffle(edit factors)
+    expect answer("{declarations}; {factors.join(" ")}") == expected
+  }
 }
