@@ -23,6 +23,12 @@ test "a fraction is written in lowest terms" {
   expect ratio(0, 5).magnitude_text() == "0"
 }
 
+test "a fraction is reduced even if it outgrows 64 bits" {
+  expect number("0.5" + "0".repeat(40)) == ratio(1, 2)
+  tiny = number("0.{"0".repeat(39)}5")
+  expect tiny.plus(tiny).magnitude_text() == "1/1" + "0".repeat(39)
+}
+
 expect Fraction.whole(1).divided_by(Fraction.whole(0)) is none
 
 type Denominator = Int where 1 <= it <= 1000

@@ -19,5 +19,7 @@ test "summed indices take the first names that aren't free" {
 }
 
 test "names get primes when the alphabet runs out" {
+  expect renamed("ABCDEFGHIJKLMNOPQR", free: "") == "ijklmnpqrstuvwxyzi'"
+  expect renamed("αβγδεζηθικ", free: "", is_greek: true) == "μνρστφχψωμ'"
   expect renamed("abc", free: "ijklmnpqrstuvwxy") == "zi'j'"
 }

@@ -30,6 +30,11 @@ test "a declaration covers the whole input, but only one rank" {
   expect answers(`R_ba; R_cba; symmetric R_ij`) == [`R_{ab}`, `R_{cba}`]
 }
 
+test "a declaration covers only the tensor with just that name" {
+  expect answers(`antisymmetric F'_ij; F'_ba; F_ba; F''_ba; f'_ba; F2'_ba`)
+    == [`-F'_{ab}`, `F_{ba}`, `F''_{ba}`, `f'_{ba}`, `F2'_{ba}`]
+}
+
 test "declarations that contradict each other are refused" {
   both = "an index of T is now declared both symmetric and antisymmetric, which only a zero tensor"
   expect mistakes("symmetric T_ijk in i j\nantisymmetric T_ijk in j k") == ["2:1: {both} can be"]

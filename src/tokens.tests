@@ -26,6 +26,14 @@ test "a Greek letter has three spellings" {
   expect reread(`T_{m u}`) == `T_{m u}`
 }
 
+test "each Greek letter is known by its own name" {
+  expect reread(`T^{alpha beta gamma delta epsilon zeta}`) == `T^{αβγδεζ}`
+  expect reread(`T^{eta theta iota kappa lambda mu}`) == `T^{ηθικλμ}`
+  expect reread(`T^{nu xi omicron pi rho sigma}`) == `T^{νξοπρσ}`
+  expect reread(`T^{tau upsilon phi chi psi omega}`) == `T^{τυφχψω}`
+  expect reread(`T^{Delta Lambda Sigma Omega}`) == `T^{ΔΛΣΩ}`
+}
+
 test "a malformed factor is refused where it goes wrong" {
   expect reread(`A^`) fails Mistake {
     offset: 2,
@@ -42,7 +50,7 @@ test "a malformed factor is refused where it goes wrong" {
   expect reread(`\partial_i`) fails Mistake { offset: 0, message: `\partial isn't a Greek letter` }
   expect reread(`A_{(ij)}`) fails Mistake { offset: 4, .. }
   expect reread(`A_(12`) fails Mistake { offset: 5, .. }
-  expect reread(`A^iB_i`) fails Mistake { offset: 2, .. }
+  expect reread(each(`A^iB_i`, `A^μΓ_μ`)) fails Mistake { offset: 2, .. }
   expect reread(`A^(99999999999999999999)`) fails Mistake { offset: 2, .. }
 }
 
