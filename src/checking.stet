@@ -39,9 +39,6 @@ pub spec fn keeps_free_indices(after: [Index], before: [Index]) -> Bool {
 pub proof fn reordering_keeps_free_indices(after: [Index], before: [Index]) {
   require is_permutation(after, before)
   claim keeps_free_indices(after, before)
-
-  permutation_has_same_items(after, before)
-  permutation_all_pairs(after, before, (a, b) => a.label is :component(_) or a != b)
 }
 
 // A sum that follows the rules.

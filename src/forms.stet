@@ -143,10 +143,6 @@ fn rewrite(factors: [Factor], renaming: Renaming, symmetries: Symmetries) -> For
   var form = Form { sign: :plus, factors }
   for at, edit factor in form.factors {
     invariant form.sign == product_sign(factors[..at], renaming, symmetries)
-    invariant every done in 0..at {
-      is_rewritten(form.factors[done], factors[done], renaming, symmetries)
-        and is_permutation(form.factors[done].indices, renamed_indices(factors[done], renaming))
-    }
 
     rename(edit factor, renaming)
     form.sign = form.sign.times(symmetries.sort_indices(edit factor))

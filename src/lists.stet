@@ -13,6 +13,7 @@ pub proof fn reordering_pieces_keeps_their_items<T: Exact, U: Exact>(
   require is_permutation(a, b)
   claim is_permutation(a.flat_map(items), b.flat_map(items))
 
+  // An item's count is a sum over the pieces, and their order doesn't change a sum.
   prove every item in a.flat_map(items) + b.flat_map(items) {
     a.flat_map(items).count_of(item) == b.flat_map(items).count_of(item)
   } by {

@@ -103,6 +103,7 @@ pub proof fn renaming_keeps_free_indices(renaming: Renaming, names: Names, indic
   spec renamed = indices.map(index => renaming.renamed(index))
   claim checking.keeps_free_indices(renamed, indices)
 
+  // Indices share a name afterward exactly when they did before, so pairs stay pairs.
   prove every a in 0..indices.size {
     every b in 0..indices.size {
       (renamed[a].label == renamed[b].label) == (indices[a].label == indices[b].label)

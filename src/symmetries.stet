@@ -176,7 +176,6 @@ pub fn Symmetries.sort_indices(self, edit factor: Factor) -> Sign {
   for done, group in @groups_of(factor) {
     invariant factor.name == old factor.name and is_permutation(factor.indices, before)
     invariant is_sorted_within(groups[..done], factor.indices, before)
-    invariant sign == sign_within(groups[..done], before)
 
     indices = group.slots.map(slot => factor.indices[slot])
     prove indices == group.indices_in(before)
@@ -253,7 +252,6 @@ fn Group.rearrange(self, edit indices: [Index], reordered: [Index]) {
 
   spec before = indices
   for at, index in reordered {
-    invariant every done in 0..at { indices[@slots[done]] == reordered[done] }
     invariant every slot, was in before { indices[slot] == was or @slots[..at].has(slot) }
     invariant every any_index: Index {
       indices.count_of(any_index) + @indices_in(before)[..at].count_of(any_index)

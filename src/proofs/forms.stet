@@ -18,9 +18,7 @@ proof fn rewriting_keeps_free_indices(
   }
 
   if names.protect(product_indices(before)) {
-    renamed = product_indices(before).map(index => chosen.renamed(index))
     factors_are_renamed_together(after, before, chosen)
-    checking.reordering_keeps_free_indices(product_indices(after), renamed)
     renaming.renaming_keeps_free_indices(chosen, names, product_indices(before))
   }
 }
@@ -39,9 +37,6 @@ proof fn factors_are_renamed_together(after: [Factor], before: [Factor], chosen:
   if before.size > 0 {
     end = before.size - 1
     factors_are_renamed_together(after[..end], before[..end], chosen)
-    prove product_indices(after) == product_indices(after[..end]) + after[end].indices
-    prove product_indices(before) == product_indices(before[..end]) + before[end].indices
-    map_join(product_indices(before[..end]), before[end].indices, index => chosen.renamed(index))
   }
 }
 

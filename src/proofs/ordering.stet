@@ -9,7 +9,6 @@ proof fn each_factor_is_picked_once(factors: [Factor], positions: [Size]) {
   if factors.first() is some(first) {
     numbers = positions.map(position => Int(position))
     permutation_map(numbers, range_list(0, factors.size), at => factors.get(at) else first)
-    prove range_list(0, factors.size).map(at => factors.get(at) else first) == factors
     prove numbers.map(at => factors.get(at) else first)
       == positions.map(position => factors[position])
   }

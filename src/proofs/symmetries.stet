@@ -13,7 +13,6 @@ proof fn merging_keeps_groups_valid(
   require every slot: Size { merged.slots.has(slot) == is_joined(slot, added, before) }
   claim are_valid(kept + [merged], rank)
 
-  prove are_valid(kept, rank)
   prove every group in kept { not group.overlaps(merged) }
 }
 
