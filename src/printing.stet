@@ -50,7 +50,7 @@ fn run_text(run: [Index]) -> Text {
 // The parser ends a word at anything but a Latin letter, so "αpi" has the word "pi".
 fn spells_greek(text: Str) -> Bool {
   words = text.bytes.split_where(byte => not byte.is_letter())
-  words.any(word => greek.letter_named(word.utf8_lossy()) is not none)
+  words.any(word => word.utf8() is some(name) and greek.letter_named(name) is not none)
 }
 
 pub fn index_text(index: Index) -> Text { "{index.height.mark}{label_text(index.label)}" }
