@@ -13,6 +13,13 @@ test "the input is a file or standard input" with scenarios {
   })
 }
 
+test "a carriage return ends a line" with scenarios {
+  with_tool(() => {
+    expect run_command("", input: "a + b\rc + d\r") == CommandResult { stdout: "a + b\nc + d\n" }
+    expect run_command("", input: "# sums\rA_ii\r").exit_code == 1
+  })
+}
+
 test "sums are spelled out for a chosen dimension" with scenarios {
   with_tool(() => {
     expect run_command("in -d 1")
