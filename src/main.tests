@@ -20,6 +20,36 @@ test "a carriage return ends a line" with scenarios {
   })
 }
 
+// These are all that Unicode counts as the end of a line.
+const line_endings: List<Text> = [
+  "\n",
+  "\r\n",
+  "\r",
+  "\u{b}",
+  "\u{c}",
+  "\u{85}",
+  "\u{2028}",
+  "\u{2029}",
+]
+
+// The blank line has a space, so that a CR before it and an LF after it stay two endings.
+const sample_lines: List<Text> = [
+  "a + b", "F_ba", "antisymmetric F_ij", "x +", "- y # why", "# a comment", " ", "A_ii", "? x",
+]
+
+test "answers and mistakes don't depend on how lines end" (lines: List<(u8, u8)>) with scenarios {
+  var plain = "", varied = ""
+  for (choice, ending) in lines {
+    line = sample_lines[Int(choice) % sample_lines.size]
+    plain.add("{line}\n")
+    varied.add(line + line_endings[Int(ending) % line_endings.size])
+  }
+
+  with_tool(() => {
+    expect run_command("", input: varied) == run_command("", input: plain)
+  })
+}
+
 test "sums are spelled out for a chosen dimension" with scenarios {
   with_tool(() => {
     expect run_command("in -d 1")
