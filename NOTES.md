@@ -26,6 +26,7 @@
   they're refused, since only a zero tensor is both.
 - Only swaps of two indices can be declared, so the Riemann tensor's exchange of pairs and its
   cyclic identity aren't used.
+- A line ends with LF, CR LF, CR or any other of Unicode's line endings.
 - A term is checked even if its coefficient is 0, so `A^i + 0` is refused.
 - Only the first mistake that's found in a statement is reported. After one in the notation, the
   rest of that line is skipped.

@@ -4,6 +4,7 @@
 // and with 3 if output was lost.
 import cli
 import io
+import ./decoding
 import ./expansion { Dimension, Space }
 import ./worksheet { Worksheet }
 
@@ -27,8 +28,7 @@ fn print_answers(worksheet: Worksheet) {
 fn main() -> u8 {
   options = cli.read<Options>("tensor-check") catch e { return cli.report(e) }
   bytes = read_input(options.file) catch e { return io.report(2, "tensor-check: {e}") }
-  decoded = bytes.utf8() else return io.report(2, "tensor-check: the input isn't UTF-8")
-  text = decoded.trim_prefix("\u{feff}")
+  text = decoding.decode(bytes) else return io.report(2, "tensor-check: the input isn't UTF-8")
 
   space = options.dimension.map(dimension => Space.new(dimension, options.from_zero))
   worksheet = Worksheet.read(text, space) catch mistakes {

@@ -1,4 +1,5 @@
 // Reads a whole input, which has one statement on each line or between semicolons.
+// Its lines end with LF, as decoding.stet leaves them.
 import scan { Scanner }
 import ./fractions { Fraction }
 import ./mistakes { Mistake }

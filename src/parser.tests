@@ -11,7 +11,7 @@ test "a sum has signs, coefficients and factors" {
 }
 
 test "a statement ends at a semicolon, or at a line that doesn't end with a sign" {
-  expect reread("a; b;;\r\n\n# c; d\ne + # f\n\n  g\n- h") == ["a", "b", "e + g", "-h"]
+  expect reread("a; b;;\n\n# c; d\ne + # f\n\n  g\n- h") == ["a", "b", "e + g", "-h"]
   expect reread(each("", " \n", "# only a comment")) == []
 }
 

@@ -5,7 +5,7 @@ import ./greek
 import ./mistakes { Mistake }
 import ./terms { Component, Factor, Height, Index, Label, Letter }
 
-const spaces = ascii_set(" \t\r")
+const spaces = ascii_set(" \t")
 const digits = ascii_set("0123456789")
 const digits_and_point = ascii_set("0123456789.")
 const digits_and_prime = ascii_set("0123456789'")
@@ -20,7 +20,7 @@ pub fn skip_spaces(edit input: Scanner) {
 // Describes what comes next, and what should have.
 pub fn unexpected(input: Scanner, expected: Str) -> Mistake {
   found: Text = match input.peek() {
-    none | some('\n' | '\r') => "the end of the line"
+    none | some('\n') => "the end of the line"
     some(char) if char is ' '..='~' or greek.is_letter(char) => "'{char}'"
     some(char) => "U+{Int(char).hex(4).upper_ascii()}"
   }
