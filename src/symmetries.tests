@@ -51,3 +51,8 @@ test "a malformed declaration is refused" {
   expect mistakes("x +\nsymmetric g_ij")
     == ["2:1: 'symmetric' starts a declaration, and can't be in a sum"]
 }
+
+test "two pairs after one 'in' aren't taken for a group of four" {
+  expect mistakes(`antisymmetric R_abcd in ab cd; R_abcd + R_acbd`)
+    == ["1:22: 'in' takes one group of indices, so declare each group on its own"]
+}
