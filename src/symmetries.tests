@@ -56,3 +56,17 @@ test "two pairs after one 'in' aren't taken for a group of four" {
   expect mistakes(`antisymmetric R_abcd in ab cd; R_abcd + R_acbd`)
     == ["1:22: 'in' takes one group of indices, so declare each group on its own"]
 }
+
+test "a declaration is accepted only if its spacing shows one group" {
+  letters = each("a b c d e", `\mu ν a' b \rho`).words().list()
+  count = each(2..=5)
+  var chosen = copy letters[0], spaces = 0
+  for letter in letters[1..count] {
+    gap = each("", " ")
+    chosen.add(gap + letter)
+    spaces += gap.size
+  }
+
+  input = "symmetric T_\{{letters.join(" ")}} in {chosen}"
+  expect mistakes(input).is_empty() == (spaces == 0 or spaces == count - 1)
+}
