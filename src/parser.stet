@@ -84,9 +84,18 @@ fn read_chosen_slots(edit input: Scanner, labels: [Label]) -> List<Size> {
     fail tokens.unexpected(input, "'in' or the end of the line")
   }
 
-  chosen = tokens.read_spaced_labels(edit input)
+  runs = tokens.read_label_runs(edit input)
   if not is_at_statement_end(input) { fail tokens.unexpected(input, "an index") }
 
+  // "in ab cd" is more likely two pairs than one group of four.
+  if runs.size > 1 and runs.any(run => run.size > 1) {
+    fail Mistake {
+      offset,
+      message: "'in' takes one group of indices, so declare each group on its own",
+    }
+  }
+
+  chosen = runs.flat_map(run => run)
   slots: List<Size> = chosen.filter_map(label => labels.find(label))
   if slots.size == chosen.size and are_two_or_more_letters(chosen) { return slots }
   fail Mistake {

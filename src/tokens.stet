@@ -83,21 +83,21 @@ pub fn read_factor(edit input: Scanner) -> Factor {
 }
 
 fn read_braced(edit input: Scanner) -> List<Label> {
-  labels = read_spaced_labels(edit input)
+  labels = read_label_runs(edit input).flat_map(run => run)
   if not input.eat("}") { fail unexpected(input, "an index or '}'") }
   labels
 }
 
-// Reads one or more indices, which may have spaces between them.
-pub fn read_spaced_labels(edit input: Scanner) -> List<Label> {
-  var labels = List<Label>()
+// Reads one or more runs of indices, with spaces between the runs.
+pub fn read_label_runs(edit input: Scanner) -> List<List<Label>> {
+  var runs = List<List<Label>>()
   skip_spaces(edit input)
-  while labels.is_empty() or is_at_label(input) {
-    labels.append(read_labels(edit input))
+  while runs.is_empty() or is_at_label(input) {
+    runs.push(read_labels(edit input))
     skip_spaces(edit input)
   }
 
-  labels
+  runs
 }
 
 fn read_bare(edit input: Scanner) -> List<Label> {
