@@ -20,6 +20,16 @@ test "a name that only starts with a keyword is a tensor's, wherever it stands" 
   expect reread("{name} + 2 {name}") == ["{name} + 2 {name}"]
 }
 
+test "Δx isn't taken for Δ times x" {
+  expect parse(`Δx^i p_i - x^i Δp_i`).mistakes == [
+    Mistake {
+      offset: 2,
+      message: "a name is one word or one Greek letter, so rename this tensor, or put a space here "
+        + "if it's a product",
+    },
+  ]
+}
+
 test "each line's mistake is found" {
   expect parse("a +\n(b + c)\nd\ne / 2\nf * 2\ng -").mistakes == [
     Mistake { offset: 4, message: "expected a number or a tensor, but found '('" },
