@@ -30,6 +30,17 @@ test "Δx isn't taken for Δ times x" {
   ]
 }
 
+// These are all the ways that a name can start or end.
+const names: List<Text> = ["x", "Ric", "Δ", "delta", `\delta`, "x2", "δ2", "x'"]
+
+test "two names are two tensors only if something stands between them" {
+  (first, second) = (names[each(0..names.size)], names[each(0..names.size)])
+  gap = each("", " ", "*", "^1 ", "^\{i}")
+  document = parse(first + gap + second)
+  is_product = document.sums.any(sum => sum[0].term.factors.size == 2)
+  expect is_product == (gap != "")
+}
+
 test "each line's mistake is found" {
   expect parse("a +\n(b + c)\nd\ne / 2\nf * 2\ng -").mistakes == [
     Mistake { offset: 4, message: "expected a number or a tensor, but found '('" },
