@@ -37,8 +37,8 @@
   before down, and then numbers before letters.
 - With `--dimension`, a component outside the range is a mistake, and a sum that tidies to 0 has no
   component lines.
-- `1e3`, `A^iB_i` and a declaration that ends with `in ab cd` are refused, since each could be read
-  in two ways.
+- `1e3`, `A^iB_i`, `Δx` and a declaration that ends with `in ab cd` are refused, since each could be
+  read in two ways.
 - Latin indices that would spell a Greek letter are printed with spaces, as in `T_{α p i}`.
 - No tensor in a sum is called `symmetric` or `antisymmetric`, but a longer name such as
   `symmetric'` is allowed.

@@ -69,7 +69,7 @@ fn is_at_exponent(input: Scanner) -> Bool {
 pub fn read_factor(edit input: Scanner) -> Factor {
   if not is_at_letter(input) { fail unexpected(input, "a tensor") }
 
-  name = read_letters(edit input) + input.eat_while(digits_and_prime)
+  name = read_name(edit input)
   var indices = List<Index>()
   loop {
     _ = input.eat("\{}")  // LaTeX staggers indices with this, as in A^i{}_j.
@@ -80,6 +80,18 @@ pub fn read_factor(edit input: Scanner) -> Factor {
   }
 
   Factor { name, indices }
+}
+
+fn read_name(edit input: Scanner) -> Text {
+  name = read_letters(edit input) + input.eat_while(digits_and_prime)
+  if not is_at_letter(input) { return name }
+
+  // Δx may be one quantity, as dx is, or a product.
+  fail Mistake {
+    offset: input.offset(),
+    message: "a name is one word or one Greek letter, so rename this tensor, or put a space here "
+      + "if it's a product",
+  }
 }
 
 fn read_braced(edit input: Scanner) -> List<Label> {
