@@ -23,6 +23,13 @@ generate '
 ' > in
 expect_equal '100,000 terms' '25000 F_{ij} u^i v^j' "$("$PROGRAM" in)"
 
+# Halfway through, the total's denominator has over 20,000 digits. This takes a few seconds.
+generate '
+  for (n = 1; n <= 50000; n++) printf "+ 1/%d x ", n
+  for (n = 2; n <= 50000; n++) printf "- 1/%d x ", n
+' > in
+expect_equal '100,000 terms with many denominators, in a minute' x "$(timeout 60 "$PROGRAM" in)"
+
 generate '
   for (n = 0; n < 1000; n++) printf "M^%s_%s ", name(n), name((n + 1) % 1000)
   printf "- "
