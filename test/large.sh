@@ -23,12 +23,20 @@ generate '
 ' > in
 expect_equal '100,000 terms' '25000 F_{ij} u^i v^j' "$("$PROGRAM" in)"
 
-# Halfway through, the total's denominator has over 20,000 digits. This takes a few seconds.
-generate '
-  for (n = 1; n <= 50000; n++) printf "+ 1/%d x ", n
-  for (n = 2; n <= 50000; n++) printf "- 1/%d x ", n
-' > in
-expect_equal '100,000 terms with many denominators, in a minute' x "$(timeout 60 "$PROGRAM" in)"
+# A short coefficient of any form is quick to add to a long total. Each sum starts with a fraction
+# of 20,000 digits, and later takes back all that it has added. Each takes a few seconds.
+for form in '%d' '0.%d' '%d/7' '1/%d'; do
+  generate '
+    for (n = 0; n < 20000; n++) { top = top int(rand() * 10); bottom = bottom int(rand() * 10) }
+    printf "x"
+    for (pass = 0; pass < 2; pass++) {
+      sign = pass ? "-" : "+"
+      printf " %s 1%s/1%s x", sign, top, bottom
+      for (n = 1; n <= 50000; n++) printf " %s '"$form"' x", sign, n
+    }
+  ' > in
+  expect_equal "100,000 terms of the form $form, in a minute" x "$(timeout 60 "$PROGRAM" in)"
+done
 
 generate '
   for (n = 0; n < 1000; n++) printf "M^%s_%s ", name(n), name((n + 1) % 1000)
