@@ -72,10 +72,13 @@ pub spec fn Fraction.is_sum(self, a: Fraction, b: Fraction) -> Bool {
 pub fn Fraction.plus(self, other: Fraction) -> Fraction {
   claim result.is_sum(self, other)
 
-  in_lowest_terms(
-    @numerator.mul(other.denominator).add(other.numerator.mul(@denominator)),
-    @denominator.mul(other.denominator),
-  )
+  // Only what the denominators share can cancel. Reducing by just that is far quicker when a long
+  // total meets a short fraction.
+  common = common_divisor(@denominator, other.denominator)
+  own_rest = divide_exactly(@denominator, common)
+  other_rest = divide_exactly(other.denominator, common)
+  reduced = in_lowest_terms(@numerator.mul(other_rest).add(other.numerator.mul(own_rest)), common)
+  Fraction { ..reduced, denominator: reduced.denominator.mul(own_rest).mul(other_rest) }
 }
 
 // Returns none unless the divisor is above zero.
@@ -106,12 +109,14 @@ fn in_lowest_terms(numerator: Integer, denominator: Integer) -> Fraction {
   proved require denominator.value() > 0
   claim result.is_ratio(numerator.value(), denominator.value())
 
-  common = numerator.magnitude.gcd(denominator.magnitude).to_integer()
+  common = common_divisor(numerator, denominator)
   Fraction {
     numerator: divide_exactly(numerator, common),
     denominator: divide_exactly(denominator, common),
   }
 }
+
+fn common_divisor(a: Integer, b: Integer) -> Integer { a.magnitude.gcd(b.magnitude).to_integer() }
 
 // The library's gcd isn't proved, so this checks that nothing is left over.
 fn divide_exactly(number: Integer, divisor: Integer) -> Integer {
