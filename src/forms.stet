@@ -119,18 +119,45 @@ pub spec fn Form.is_reached_from(
   }
 }
 
+// Each letter that isn't free is summed within these factors, so it can be renamed in them alone.
+pub spec fn is_self_contained(factors: [Factor], names: Names) -> Bool {
+  every letter: Letter {
+    names.free.has(letter) or times_written(letter, product_indices(factors)) != 1
+  }
+}
+
+// A self-contained product gets this form from some order of its factors.
+pub spec fn Form.is_form_of(self, factors: [Factor], symmetries: Symmetries, names: Names) -> Bool {
+  any ordered: List<Factor> {
+    is_permutation(ordered, factors)
+      and is_self_contained(ordered, names)
+      and @is_reached_from(ordered, symmetries, names)
+  }
+}
+
+// Two forms of a product have the same factors and opposite signs, or one has the sign zero.
+pub spec fn equals_its_negative(factors: [Factor], symmetries: Symmetries, names: Names) -> Bool {
+  any a: Form {
+    a.is_form_of(factors, symmetries, names) and any b: Form {
+      b.is_form_of(factors, symmetries, names)
+        and a.factors == b.factors
+        and a.sign == b.sign.times(:minus)
+    }
+  }
+}
+
 // Renames the summed indices, and sorts the indices that may swap.
 pub fn standard_form(factors: [Factor], symmetries: Symmetries, names: Names) -> Form {
-  claim result.sign == :zero or result.is_reached_from(factors, symmetries, names)
+  claim result.is_reached_from(factors, symmetries, names) and is_self_contained(factors, names)
   claim if names.protect(product_indices(factors)) {
     keeps_free_indices(product_indices(result.factors), product_indices(factors))
   }
 
   summed = contractions(factors, symmetries)
   renaming = Renaming.new(summed.map(contraction => contraction.letter), names)
-  var form = rewrite(factors, renaming, symmetries)
+  form = rewrite(factors, renaming, symmetries)
   proof rewriting_keeps_free_indices(form.factors, factors, renaming, names)
-  if has_canceling_pair(summed) { form.sign = :zero }
+  proof covered_product_is_self_contained(factors, renaming, names)
   form
 }
 
@@ -160,9 +187,34 @@ fn rename(edit factor: Factor, renaming: Renaming) {
 
 // Two summed indices that join the same two groups can trade names, with one swap in each group.
 // If just one of those is antisymmetric, as in S^{ij} F_{ij}, the product equals its negative.
-fn has_canceling_pair(summed: [Contraction]) -> Bool {
-  summed.chunks_by(contraction => contraction.order()).any(parallel => {
-    Contraction { first, second, .. } = parallel[0]
-    parallel.size > 1 and first.place.is_antisymmetric != second.place.is_antisymmetric
-  })
+fn cancel_each_other(a: Contraction, b: Contraction) -> Bool {
+  a.order() == b.order() and a.first.place.is_antisymmetric != a.second.place.is_antisymmetric
+}
+
+// `summed` is the product's contractions. A pair only counts once it's seen to flip the sign.
+pub fn has_canceling_pair(
+  factors: [Factor],
+  summed: [Contraction],
+  symmetries: Symmetries,
+  names: Names,
+) -> Bool {
+  claim if result { equals_its_negative(factors, symmetries, names) }
+
+  for at in 1..summed.size {
+    if not cancel_each_other(summed[at - 1], summed[at]) { continue }
+
+    var letters = summed.map(contraction => contraction.letter)
+    letters.swap(at - 1, at)
+    traded = rewrite(factors, Renaming.new(letters, names), symmetries)
+    standard = standard_form(factors, symmetries, names)
+    if traded.factors != standard.factors or traded.sign != standard.sign.times(:minus) {
+      panic("trading a canceling pair doesn't negate the product")
+    }
+
+    prove traded.is_form_of(factors, symmetries, names)
+    prove standard.is_form_of(factors, symmetries, names)
+    return true
+  }
+
+  false
 }

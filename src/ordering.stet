@@ -49,6 +49,8 @@ pub fn standard_order(factors: [Factor], symmetries: Symmetries, names: Names) -
     )
 
     contractions = forms.contractions(joined, symmetries)
+    if forms.has_canceling_pair(joined, contractions, symmetries, names) { return none }
+
     piece = Piece { factors: joined, contractions, symmetries, names }
     var orbits = UnionFind.new()
     best = piece.search(piece.refine(piece.first_ranks()), edit orbits) catch _ { return none }

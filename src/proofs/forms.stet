@@ -23,6 +23,21 @@ proof fn rewriting_keeps_free_indices(
   }
 }
 
+proof fn covered_product_is_self_contained(factors: [Factor], chosen: Renaming, names: Names) {
+  require chosen.free == names.free
+  require every factor in factors {
+    every index in factor.indices { chosen.covers(index) }
+  }
+
+  require every letter: Letter {
+    not chosen.new_names.has(letter) or times_written(letter, product_indices(factors)) > 1
+  }
+
+  claim is_self_contained(factors, names)
+
+  prove every index in product_indices(factors) { chosen.covers(index) }
+}
+
 proof fn factors_are_renamed_together(after: [Factor], before: [Factor], chosen: Renaming) {
   require after.size == before.size
   require every at, factor in before {
