@@ -36,9 +36,25 @@ data Arrangement { positions: List<Size>, form: Form }
 
 fn Arrangement.order(self) -> List<FactorOrder> { terms.product_order(@form.factors) }
 
+spec fn Piece.has_form(self, form: Form) -> Bool { form.is_form_of(@factors, @symmetries, @names) }
+
+spec fn Piece.is_zero(self) -> Bool { forms.equals_its_negative(@factors, @symmetries, @names) }
+
+spec fn is_part_of(chosen: [Factor], factors: [Factor]) -> Bool {
+  every factor: Factor { chosen.count_of(factor) <= factors.count_of(factor) }
+}
+
+// Some of a product's factors, which aren't summed with the others, equal their own negative.
+pub spec fn vanishes(factors: [Factor], symmetries: Symmetries, names: Names) -> Bool {
+  any chosen: List<Factor> {
+    is_part_of(chosen, factors) and forms.equals_its_negative(chosen, symmetries, names)
+  }
+}
+
 // Returns the factors in their standard order, or none if the product equals its own negative.
 pub fn standard_order(factors: [Factor], symmetries: Symmetries, names: Names) -> List<Factor>? {
   claim if result is some(ordered) { is_permutation(ordered, factors) }
+  claim if result is none { vanishes(factors, symmetries, names) }
 
   var pieces = List<(List<FactorOrder>, List<Factor>)>()
   unordered = split_into_pieces(factors, symmetries)
@@ -48,6 +64,7 @@ pub fn standard_order(factors: [Factor], symmetries: Symmetries, names: Names) -
       unordered[..done].flat_map(piece => piece),
     )
 
+    proof each_piece_is_a_part(unordered, done, factors)
     contractions = forms.contractions(joined, symmetries)
     if forms.has_canceling_pair(joined, contractions, symmetries, names) { return none }
 
@@ -141,7 +158,12 @@ fn Piece.put_first(self, ranks: Ranks, chosen: Size) -> Ranks {
 // `orbits` starts empty, and gathers the factors that can trade places under `ranks`. Only one of
 // each orbit has to be tried, or S_{abc…} v^a v^b v^c … would take factorial time.
 fn Piece.search(self, ranks: Ranks, edit orbits: UnionFind) -> Arrangement {
-  claim if succeeds { is_order_of(result.positions, ranks.size) }
+  proved require ranks.size == @factors.size
+  claim if succeeds {
+    is_order_of(result.positions, ranks.size) and @has_form(result.form)
+  }
+
+  claim if fails { @is_zero() }
 
   tied = first_tie(ranks)
   if tied.is_empty() { return @arrange(ranks) }
@@ -151,6 +173,8 @@ fn Piece.search(self, ranks: Ranks, edit orbits: UnionFind) -> Arrangement {
   tried.push(tied[0])
   samples.push(@sample(first_branch))
   for factor in tied[1..] {
+    invariant @has_form(best.form) and every earlier in samples { @has_form(earlier.form) }
+
     if tried.any(other => orbits.find(other) == orbits.find(factor)) { continue }
 
     // If one form in this branch matches one in an earlier branch, then they all do.
@@ -170,21 +194,35 @@ fn Piece.search(self, ranks: Ranks, edit orbits: UnionFind) -> Arrangement {
 
 // Returns any one arrangement that agrees with `ranks`.
 fn Piece.sample(self, take ranks: Ranks) -> Arrangement {
+  proved require ranks.size == @factors.size
+  claim if succeeds { @has_form(result.form) } else { @is_zero() }
+
   while first_tie(ranks).first() is some(factor) { ranks = @put_first(ranks, factor) }
   @arrange(ranks)
 }
 
 fn Piece.arrange(self, ranks: Ranks) -> Arrangement {
-  claim if succeeds { is_order_of(result.positions, ranks.size) }
+  proved require ranks.size == @factors.size
+  claim if succeeds {
+    is_order_of(result.positions, ranks.size) and @has_form(result.form)
+  }
+
+  claim if fails { @is_zero() }
 
   positions = positions_by(ranks)
-  form = forms.standard_form(positions.map(position => @factors[position]), @symmetries, @names)
+  ordered = positions.map(position => @factors[position])
+  form = forms.standard_form(ordered, @symmetries, @names)
+  proof each_factor_is_picked_once(@factors, positions)
+  prove is_permutation(ordered, @factors)
+  prove @has_form(form)
   if form.sign == :zero { fail EqualsItsNegative {} }
   Arrangement { positions, form }
 }
 
 // Returns whether two arrangements have the same form. If so, their factors can trade places.
 fn note_if_same(a: Arrangement, b: Arrangement, edit orbits: UnionFind) -> Bool {
+  claim fails == (a.form.factors == b.form.factors and a.form.sign != b.form.sign)
+
   if a.form.factors != b.form.factors { return false }
   if a.form.sign != b.form.sign { fail EqualsItsNegative {} }
 

@@ -53,6 +53,7 @@ pub spec fn is_rewriting(after: Term, before: Term, symmetries: Symmetries, name
 
 // Returns none if the term equals its own negative.
 pub fn standardize(term: Term, symmetries: Symmetries, names: Names) -> Term? {
+  claim if result is none { ordering.vanishes(term.factors, symmetries, names) }
   claim if result is some(standard) { is_rewriting(standard, term, symmetries, names) }
   claim if result is some(standard) and names.protect(written_indices(term)) {
     keeps_free_indices(written_indices(standard), written_indices(term))
@@ -65,6 +66,8 @@ pub fn standardize(term: Term, symmetries: Symmetries, names: Names) -> Term? {
     written_indices(term),
   )
   Form { sign, factors } = forms.standard_form(ordered, symmetries, names)
+  prove Form { sign, factors }.is_form_of(term.factors, symmetries, names)
+  prove if sign == :zero { forms.equals_its_negative(term.factors, symmetries, names) }
   match sign {
     :plus => Term { coefficient: term.coefficient, factors }
     :minus => Term { coefficient: term.coefficient.negated(), factors }

@@ -13,3 +13,13 @@ proof fn each_factor_is_picked_once(factors: [Factor], positions: [Size]) {
       == positions.map(position => factors[position])
   }
 }
+
+proof fn each_piece_is_a_part(pieces: [List<Factor>], at: Int, factors: [Factor]) {
+  require 0 <= at < pieces.size, is_permutation(pieces.flat_map(piece => piece), factors)
+  claim is_part_of(pieces[at], factors)
+
+  prove every factor: Factor { pieces[at].count_of(factor) <= factors.count_of(factor) } by {
+    counts_add_up(pieces, piece => piece, factor)
+    permutation_count_of(pieces.flat_map(piece => piece), factors, factor)
+  }
+}
