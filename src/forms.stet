@@ -128,6 +128,7 @@ pub spec fn is_self_contained(factors: [Factor], names: Names) -> Bool {
 
 // A self-contained product gets this form from some order of its factors.
 pub spec fn Form.is_form_of(self, factors: [Factor], symmetries: Symmetries, names: Names) -> Bool {
+  opaque
   any ordered: List<Factor> {
     is_permutation(ordered, factors)
       and is_self_contained(ordered, names)

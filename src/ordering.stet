@@ -71,7 +71,7 @@ pub fn standard_order(factors: [Factor], symmetries: Symmetries, names: Names) -
     piece = Piece { factors: joined, contractions, symmetries, names }
     var orbits = UnionFind.new()
     best = piece.search(piece.refine(piece.first_ranks()), edit orbits) catch _ { return none }
-    arranged = best.positions.map(position => piece.factors[position])
+    arranged = best.positions.map(position => joined[position])
     proof each_factor_is_picked_once(joined, best.positions)
     prove is_permutation(arranged, joined)
     pieces.push((best.order(), arranged))
