@@ -18,7 +18,7 @@ pub proof fn reordering_pieces_keeps_their_items<T: Exact, U: Exact>(
     a.flat_map(items).count_of(item) == b.flat_map(items).count_of(item)
   } by {
     counts_add_up(a, items, item)
-    counts_add_up(b, items, item)
-    permutation_sum(a, b, piece => items(piece).count_of(item))
+    counts_add_up(b, items, item)                                // Both counts are now sums.
+    permutation_sum(a, b, piece => items(piece).count_of(item))  // The two sums are equal.
   }
 }

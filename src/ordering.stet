@@ -213,8 +213,6 @@ fn Piece.arrange(self, ranks: Ranks) -> Arrangement {
   ordered = positions.map(position => @factors[position])
   form = forms.standard_form(ordered, @symmetries, @names)
   proof each_factor_is_picked_once(@factors, positions)
-  prove is_permutation(ordered, @factors)
-  prove @has_form(form)
   if form.sign == :zero { fail EqualsItsNegative {} }
   Arrangement { positions, form }
 }

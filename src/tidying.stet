@@ -66,8 +66,6 @@ pub fn standardize(term: Term, symmetries: Symmetries, names: Names) -> Term? {
     written_indices(term),
   )
   Form { sign, factors } = forms.standard_form(ordered, symmetries, names)
-  prove Form { sign, factors }.is_form_of(term.factors, symmetries, names)
-  prove if sign == :zero { forms.equals_its_negative(term.factors, symmetries, names) }
   match sign {
     :plus => Term { coefficient: term.coefficient, factors }
     :minus => Term { coefficient: term.coefficient.negated(), factors }

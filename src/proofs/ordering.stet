@@ -20,6 +20,5 @@ proof fn each_piece_is_a_part(pieces: [List<Factor>], at: Int, factors: [Factor]
 
   prove every factor: Factor { pieces[at].count_of(factor) <= factors.count_of(factor) } by {
     counts_add_up(pieces, piece => piece, factor)
-    permutation_count_of(pieces.flat_map(piece => piece), factors, factor)
   }
 }
