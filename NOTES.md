@@ -6,7 +6,16 @@
 - **What does a swap do to an upper and a lower index?** Each keeps its height as it moves, so a
   symmetric S has `S^i_j = S_j^i`, which isn't `S^j_i`.
 - **How small is a "small term"?** The spec gives no size, so none is refused or left half tidied.
-  A large term just takes longer.
+  A large term just takes longer, and some take too long: 54 copies of T, in rings of 2 to 10 around
+  one symmetric tensor, give no answer in 20 seconds. The alternative is to refuse such a term.
+- **Where do indices without braces end?** At the next space, so that `T^ij_k` works. But LaTeX's
+  `u^iv_i` and `A^IB_I` are then read as one tensor each, with no warning. The alternative is to
+  require braces around two or more indices that have a `^` or `_` after them.
+- **Is `F_{xi}` one index or two?** One, ξ, and likewise for `pi`, `mu` and `nu`. So
+  `F_{xi} v^x v^i` is accepted with three free indices. The alternative is to require `\xi`.
+- **Does a line that starts with a sign continue a sum?** No, it starts a new one, so its terms
+  aren't checked against those above or combined with them. The alternative is to join the lines,
+  and to require a blank line or `;` before a sum that starts with a minus.
 
 ## Rules that must always hold
 1. A sum is accepted only if no index is written twice at one height in a term, and every term has
@@ -29,7 +38,7 @@
 - A line ends with LF, CR LF, CR or any other of Unicode's line endings.
 - A term is checked even if its coefficient is 0, so `A^i + 0` is refused.
 - Only the first mistake that's found in a statement is reported. After one in the notation, the
-  rest of that line is skipped.
+  rest of that line is skipped, and the next line is read as a new statement.
 - Summed indices are renamed i, j, k and so on, or μ, ν, ρ and so on if every letter in the sum is
   Greek. Free letters are skipped, and primes are added when the letters run out.
 - Latin and Greek indices run over the same numbers.
