@@ -1,3 +1,4 @@
+import ./helpers { answers, mistakes }
 import ./printing
 
 fn reread(text: Str) -> List<Text> {
@@ -39,6 +40,31 @@ test "two names are two tensors only if something stands between them" {
   document = parse(first + gap + second)
   is_product = document.sums.any(sum => sum[0].term.factors.size == 2)
   expect is_product == (gap != "")
+}
+
+const needs_braces = "put a space before the next tensor, or indices in braces"
+
+test "a product without spaces isn't taken for one tensor" {
+  expect mistakes("antisymmetric F_\{ij}\nF_\{ij}u^iu^j\n") == ["2:9: {needs_braces}"]
+  expect mistakes(`A^i_jv^j`) == ["1:5: {needs_braces}"]
+  expect mistakes(each(`A^IB_I`, `A^IB{}_I`, `v^1w^2`, `T^ij_k`)) == ["1:3: {needs_braces}"]
+  expect mistakes(`symmetric T^ij_k in i j`) == ["1:13: {needs_braces}"]
+}
+
+test "indices need no braces if they're alone or come last" {
+  input = """
+    antisymmetric F_ij
+    F_\{ij}u^\{i}u^\{j}
+    T^\{ij}_k
+    R^i_jkl
+    T^mu_nu
+    L^i'_j
+    F_\{xi}
+    F_\{x i} + F_\{i x}
+    """
+
+  expect answers(input) == ["0", `T^{ij}_k`, `R^i_{jkl}`, `T^μ_ν`, `L^i'_j`, `F_ξ`, "0"]
+  expect answers(`u^{i}v_{i}; v^im`) == [`u^i v_i`, `v^{im}`]
 }
 
 test "each line's mistake is found" {
