@@ -67,6 +67,29 @@ test "indices need no braces if they're alone or come last" {
   expect answers(`u^{i}v_{i}; v^im`) == [`u^i v_i`, `v^{im}`]
 }
 
+// These are all the kinds of index.
+const labels: List<Text> = ["i", "I", "μ", `\mu`, "i'", "1", "(12)"]
+
+test "a product without a space is refused, or read as it is with one" {
+  label = labels[each(0..labels.size)]
+  first = "A" + each("^{label}", "^j_{label}", "^{label}{label}", "^\{{label}}", "^{label}\{}")
+  second = names[each(0..names.size)] + each("^k", "_\{kl}", "\{}_k")
+  if parse(first + second).mistakes.is_empty() {
+    expect reread(first + second) == reread("{first} {second}")
+  }
+}
+
+test "indices need braces just if there are several, and more follow" {
+  count = each(1..=3)
+  run = labels[each(0..labels.size)].repeat(count)
+  has_braces = each(false, true)
+  following = each("", "\{}", "^k", "_k", "\{}^k", "\{}_\{kl}")
+  tensor = each("T^", "T^j_") + (if has_braces { "\{{run}}" } else { run }) + following
+  is_refused = count > 1 and not has_braces and following.contains("k")
+  expect parse(tensor).mistakes.map(mistake => mistake.message)
+    == if is_refused { [needs_braces] } else { [] }
+}
+
 test "each line's mistake is found" {
   expect parse("a +\n(b + c)\nd\ne / 2\nf * 2\ng -").mistakes == [
     Mistake { offset: 4, message: "expected a number or a tensor, but found '('" },
