@@ -8,9 +8,6 @@
 - **How small is a "small term"?** The spec gives no size, so none is refused or left half tidied.
   A large term just takes longer, and some take too long: 54 copies of T, in rings of 2 to 10 around
   one symmetric tensor, give no answer in 20 seconds. The alternative is to refuse such a term.
-- **Where do indices without braces end?** At the next space, so that `T^ij_k` works. But LaTeX's
-  `u^iv_i` and `A^IB_I` are then read as one tensor each, with no warning. The alternative is to
-  require braces around two or more indices that have a `^` or `_` after them.
 - **Is `F_{xi}` one index or two?** One, ξ, and likewise for `pi`, `mu` and `nu`. So
   `F_{xi} v^x v^i` is accepted with three free indices. The alternative is to require `\xi`.
 - **Does a line that starts with a sign continue a sum?** No, it starts a new one, so its terms
@@ -46,7 +43,7 @@
   before down, and then numbers before letters.
 - With `--dimension`, a component outside the range is a mistake, and a sum that tidies to 0 has no
   component lines.
-- `1e3`, `A^iB_i`, `Δx` and a declaration that ends with `in ab cd` are refused, since each could be
+- `1e3`, `A^iB`, `Δx` and a declaration that ends with `in ab cd` are refused, since each could be
   read in two ways.
 - Latin indices that would spell a Greek letter are printed with spaces, as in `T_{α p i}`.
 - No tensor in a sum is called `symmetric` or `antisymmetric`, but a longer name such as

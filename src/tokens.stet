@@ -71,15 +71,20 @@ pub fn read_factor(edit input: Scanner) -> Factor {
 
   name = read_name(edit input)
   var indices = List<Index>()
-  loop {
-    _ = input.eat("\{}")  // LaTeX staggers indices with this, as in A^i{}_j.
-    height = Height.all.first_where(height => input.rest.starts_with(height.mark)) else break
-    _ = input.eat(height.mark)
+  while read_height(edit input) is some(height) {
     labels = if input.eat("\{") { read_braced(edit input) } else { read_bare(edit input) }
     for label in labels { indices.push(Index { height, label }) }
   }
 
   Factor { name, indices }
+}
+
+// Reads the ^ or _ that starts more indices, if there is one.
+fn read_height(edit input: Scanner) -> Height? {
+  _ = input.eat("\{}")  // LaTeX staggers indices with this, as in A^i{}_j.
+  height = try Height.all.first_where(height => input.rest.starts_with(height.mark))
+  _ = input.eat(height.mark)
+  height
 }
 
 fn read_name(edit input: Scanner) -> Text {
@@ -116,8 +121,11 @@ fn read_bare(edit input: Scanner) -> List<Label> {
   offset = input.offset()
   labels = read_labels(edit input)
 
-  // In A^iB_i, the B is more likely a second tensor than a second index.
-  if labels[1..].any(is_capital) and not is_capital(labels[0]) {
+  // The v in u^iv_i may be a second tensor or a second index, and so may the B in A^iB.
+  var ahead = copy input
+  runs_into_indices = labels.size > 1 and read_height(edit ahead) is not none
+  runs_into_capital = labels[1..].any(is_capital) and not is_capital(labels[0])
+  if runs_into_indices or runs_into_capital {
     fail Mistake { offset, message: "put a space before the next tensor, or indices in braces" }
   }
 

@@ -18,7 +18,7 @@ fn coefficient(text: Str) -> Text {
 test "indices can be written with or without braces" {
   expect reread(each(`R^i_jkl`, `R^{i}_{ j k l }`, `R^i{}_j_k_l`)) == `R^i_{jkl}`
   expect reread(`x2'^i''_{0j(12)}`) == `x2'^i''_{0j(12)}`
-  expect reread(`T^AB_{aB}`) == `T^{AB}_{aB}`
+  expect reread(`T_{aB}^AB`) == `T_{aB}^{AB}`
 }
 
 test "a Greek letter has three spellings" {
@@ -50,7 +50,7 @@ test "a malformed factor is refused where it goes wrong" {
   expect reread(`\partial_i`) fails Mistake { offset: 0, message: `\partial isn't a Greek letter` }
   expect reread(`A_{(ij)}`) fails Mistake { offset: 4, .. }
   expect reread(`A_(12`) fails Mistake { offset: 5, .. }
-  expect reread(each(`A^iB_i`, `A^μΓ_μ`)) fails Mistake { offset: 2, .. }
+  expect reread(each(`A^iB_i`, `A^μΓ_μ`, `A^iB`, `T^AB_{aB}`)) fails Mistake { offset: 2, .. }
   expect reread(`A^(99999999999999999999)`) fails Mistake { offset: 2, .. }
 }
 
