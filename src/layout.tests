@@ -1,5 +1,7 @@
 // Tests which lines make up one sum.
+import random { Rng }
 import ./helpers { answer, answers, mistakes }
+import ./samples
 
 const needs_indent =
   "to continue the sum above, indent this line further than that sum's first line"
@@ -51,4 +53,79 @@ test "the statements around a mistake are still checked" {
   found = mistakes("{above}\n{each("+", "  +", "  -")} A_ii")
   expect found.size == 2 and found[1].contains("more than once")
   expect mistakes("A_ii\n+ b\n+ c\n  + d").map(line => line[..4]) == ["1:1:", "2:1:", "3:1:"]
+}
+
+fn random_indent(edit rng: Rng, size: Int) -> Text {
+  List.filled_by(size, _ => if rng.chance(0.5) { ' ' } else { '\t' }).map(char => "{char}").join("")
+}
+
+// Returns the terms of a valid sum, each with its sign.
+fn random_terms(edit rng: Rng) -> List<Text> {
+  supply = samples.random_supply(edit rng, [1, 12])
+  free = supply.random_free(edit rng)
+  List.filled_by(rng.between(1, 5), _ => {
+    product = supply.random_product(edit rng, free, max_summed: 2)
+    sign = if rng.chance(0.5) { "+" } else { "-" }
+    "{sign} {rng.below(4)}/2{samples.product_text(edit rng, product)}"
+  })
+}
+
+test "a sum has one answer, wherever it's broken before a sign and indented" (seed: u64) {
+  var rng = random.new(seed)
+  terms = random_terms(edit rng)
+  indent = rng.below(3)
+  var broken = random_indent(edit rng, indent) + terms[0]
+  for term in terms[1..] {
+    if rng.chance(0.7) {
+      broken.add(["\n", " # a; b +\n", "\n# why\n", "\n  # why\n#\n"][rng.below(4)])
+      broken.add(random_indent(edit rng, indent + rng.between(1, 3)))
+    }
+
+    broken.add(term)
+  }
+
+  expect answers(samples.declarations + broken) == [answer(samples.declarations + terms.join(" "))]
+}
+
+test "a list of answers reads back as the same sums" (seed: u64) {
+  var rng = random.new(seed)
+  sums = List.filled_by(rng.between(2, 6), _ => random_terms(edit rng).join(" "))
+  printed = answers(samples.declarations + sums.join(";"))
+  expect printed.size == sums.size
+  expect answers(samples.declarations + printed.join("\n")) == printed
+}
+
+table Line      | code: Str           | ends_in_sum: Bool {
+  unsigned      | "a"                 | true
+  plus          | "+ b"               | true
+  minus         | "- c"               | true
+  two_sums      | "- d; e"            | true
+  semicolon     | "+ f;"              | false
+  declaration   | "symmetric g_ij"    | false
+  declares_last | "h; symmetric g_ij" | false
+  blank         | ""                  | false
+  comment       | "# + k"             | false
+}
+
+type Indent = Int where 0 <= it <= 3
+
+// The model puts the whole input on one line, with a semicolon wherever a statement starts.
+test "lines are joined just as a plain model joins them" (lines: List<(Indent, Line)>) {
+  var input = "", one_line = "", sum_indent: Int? = none
+  for at, (indent, line) in lines {
+    input.add("{" ".repeat(indent)}{line.code}\n")
+    if line == :comment { continue }
+
+    has_sign = line.code.starts_with("+") or line.code.starts_with("-")
+    continues = has_sign and sum_indent is some(above) and indent > above
+    if not continues and line.code.starts_with("+") and sum_indent is not none {
+      expect mistakes(input) == ["{at + 1}:{indent + 1}: {needs_indent}"]
+      return
+    }
+
+    one_line.add(if continues { " {line.code}" } else { "; {line.code}" })
+    if not continues or line.code.contains(";") { sum_indent = indent }
+    if not line.ends_in_sum { sum_indent = none }
+    expect answers(input) == answers(one_line)
+  }
 }
