@@ -10,9 +10,6 @@
   one symmetric tensor, give no answer in 20 seconds. The alternative is to refuse such a term.
 - **Is `F_{xi}` one index or two?** One, ξ, and likewise for `pi`, `mu` and `nu`. So
   `F_{xi} v^x v^i` is accepted with three free indices. The alternative is to require `\xi`.
-- **Does a line that starts with a sign continue a sum?** No, it starts a new one, so its terms
-  aren't checked against those above or combined with them. The alternative is to join the lines,
-  and to require a blank line or `;` before a sum that starts with a minus.
 
 ## Rules that must always hold
 1. A sum is accepted only if no index is written twice at one height in a term, and every term has
@@ -23,6 +20,8 @@
 5. What's printed has the same value as what I wrote, whether it's tidied or spelled out.
 6. Terms that differ only in the names of summed indices, the order of factors and declared swaps
    are combined, and a term that equals its own negative disappears.
+7. A sum has the same answer on one line as it has when broken before any of its signs and indented.
+8. Any list of tidied sums that the program prints reads back as the same sums.
 
 ## Other rules that a user would notice
 - A tensor is known by its name and its number of indices, so `R`, `R_{ij}` and `R^i_{jkl}` can be
@@ -35,7 +34,10 @@
 - A line ends with LF, CR LF, CR or any other of Unicode's line endings.
 - A term is checked even if its coefficient is 0, so `A^i + 0` is refused.
 - Only the first mistake that's found in a statement is reported. After one in the notation, the
-  rest of that line is skipped, and the next line is read as a new statement.
+  rest of that line is skipped, with any indented lines that start with a sign and continue its sum.
+  The next line is read as a new statement.
+- A `+` line that isn't indented enough is a statement of its own, so each one is reported, and the
+  sum above it is still checked.
 - Summed indices are renamed i, j, k and so on, or μ, ν, ρ and so on if every letter in the sum is
   Greek. Free letters are skipped, and primes are added when the letters run out.
 - Latin and Greek indices run over the same numbers.

@@ -1,5 +1,5 @@
-// Reads a whole input, which has one statement on each line or between semicolons.
-// Its lines end with LF, as decoding.stet leaves them.
+// Reads a whole input, whose statements end at a semicolon or at the end of a line, unless a sum
+// goes on below. Its lines end with LF, as decoding.stet leaves them.
 import scan { Scanner }
 import ./fractions { Fraction }
 import ./mistakes { Mistake }
@@ -20,19 +20,66 @@ pub data Document {
   mistakes: List<Mistake> = [],
 }
 
-// After a mistake, this goes on at the next line, so that one run can report them all.
+// After a mistake, this goes on further down, so that one run can report them all.
 pub fn parse(text: Str) -> Document {
   var input = scan.new(text), document = Document {}
+  var start: Size = 0, indent = indent_of(text), is_below_sum = false
   loop {
     skip_blank_lines(edit input)
     if input.is_at_end() { return document }
     if input.eat(";") { continue }
 
-    read_statement(edit input, edit document) catch mistake {
+    // This looks back only to the last statement, since one line may have very many.
+    if input.text_since(start).cut_last('\n') is (_, some(line)) { indent = indent_of(line) }
+    start = input.offset()
+    read_statement(edit input, edit document, indent, is_below_sum) catch mistake {
       document.mistakes.push(mistake)
-      _ = input.eat_until('\n')
+      skip_after_mistake(edit input, start, indent)
     }
+
+    is_below_sum = indent_of_sign_below(input) is not none and ends_in_sum(input.text_since(start))
   }
+}
+
+// Skips the rest of the line, and the lines that continue a sum on it.
+fn skip_after_mistake(edit input: Scanner, start: Size, indent: Size) {
+  _ = input.eat_until('\n')
+  while ends_in_sum(input.text_since(start)) and continue_sum(edit input, indent) {
+    _ = input.eat_until('\n')
+  }
+}
+
+// Returns false if the last line ends with a semicolon or a declaration. It may have mistakes.
+fn ends_in_sum(text: Str) -> Bool {
+  (code, _) = after_last(text, '\n').cut('#')
+  var statement = scan.new(after_last(code, ';'))
+  tokens.skip_spaces(edit statement)
+  not statement.is_at_end() and Symmetry.from_name(statement.eat_while(name_bytes)) is none
+}
+
+fn after_last(text: Str, separator: Ascii) -> Str { text.cut_last(separator).1 else text }
+
+fn indent_of(line: Str) -> Size { line.bytes.skip(0, tokens.spaces) }
+
+// Returns none unless the input is at the end of a line, and the next line that isn't just a
+// comment starts with a sign.
+fn indent_of_sign_below(input: Scanner) -> Size? {
+  var ahead = copy input
+  while ahead.eat("\n") {
+    indent = ahead.eat_while(tokens.spaces).size
+    if ahead.peek() is some('+' | '-') { return indent }
+    if not ahead.eat("#") { break }
+    _ = ahead.eat_until('\n')
+  }
+
+  none
+}
+
+// Moves to the sign below, if it continues a sum that began on a line with this indent.
+fn continue_sum(edit input: Scanner, indent: Size) -> Bool {
+  continues = indent_of_sign_below(input) is some(below) and below > indent
+  if continues { skip_blank_lines(edit input) }
+  continues
 }
 
 fn skip_blank_lines(edit input: Scanner) {
@@ -42,15 +89,25 @@ fn skip_blank_lines(edit input: Scanner) {
 
 fn is_at_statement_end(input: Scanner) -> Bool { input.peek() is none | some('\n' | ';') }
 
-fn read_statement(edit input: Scanner, edit document: Document) {
+// `indent` is that of the line on which the statement starts.
+fn read_statement(edit input: Scanner, edit document: Document, indent: Size, is_below_sum: Bool) {
   offset = input.offset()
+
+  // A minus does start a new sum here, so that a list of answers reads back.
+  if is_below_sum and input.peek() == '+' {
+    fail Mistake {
+      offset,
+      message: "to continue the sum above, indent this line further than that sum's first line",
+    }
+  }
+
   var ahead = input
   if Symmetry.from_name(ahead.eat_while(name_bytes)) is some(symmetry) {
     input = ahead
     declaration = read_declaration(edit input, symmetry)
     document.declarations.push(WrittenDeclaration { offset, declaration })
   } else {
-    document.sums.push(read_sum(edit input))
+    document.sums.push(read_sum(edit input, indent))
   }
 }
 
@@ -110,9 +167,9 @@ fn are_two_or_more_letters(labels: [Label]) -> Bool {
     and Set.of(labels).size == labels.size
 }
 
-fn read_sum(edit input: Scanner) -> List<WrittenTerm> {
+fn read_sum(edit input: Scanner, indent: Size) -> List<WrittenTerm> {
   var sum = List<WrittenTerm>()
-  while not is_at_statement_end(input) {
+  while not is_at_statement_end(input) or continue_sum(edit input, indent) {
     is_negative = input.eat("-")
     has_sign = is_negative or input.eat("+")
     if not has_sign and not sum.is_empty() { fail tokens.unexpected(input, "a tensor, '+' or '-'") }

@@ -11,7 +11,7 @@ test "a sum has signs, coefficients and factors" {
   expect reread(`-2/4A^{i}B_j+3 * x*C^i_j - 7`) == [`-1/2 A^i B_j + 3 x C^i_j - 7`]
 }
 
-test "a statement ends at a semicolon, or at a line that doesn't end with a sign" {
+test "a statement ends at a semicolon or with its line, unless a sign carries it on" {
   expect reread("a; b;;\n\n# c; d\ne + # f\n\n  g\n- h") == ["a", "b", "e + g", "-h"]
   expect reread(each("", " \n", "# only a comment")) == []
 }

@@ -5,7 +5,7 @@ import ./greek
 import ./mistakes { Mistake }
 import ./terms { Component, Factor, Height, Index, Label, Letter }
 
-const spaces = ascii_set(" \t")
+pub const spaces = ascii_set(" \t")
 const digits = ascii_set("0123456789")
 const digits_and_point = ascii_set("0123456789.")
 const digits_and_prime = ascii_set("0123456789'")

@@ -23,6 +23,18 @@ generate '
 ' > in
 expect_equal '100,000 terms' '25000 F_{ij} u^i v^j' "$("$PROGRAM" in)"
 
+# Finding a sum's indent mustn't take longer for a long line, or for a sum of many lines.
+generate '
+  for (n = 0; n < 100000; n++) printf " "
+  for (n = 0; n < 100000; n++) printf "x;"
+  printf "\n"
+  for (n = 0; n < 100000; n++) printf "y;"
+  print "z"
+  for (n = 1; n < 100000; n++) print "# a comment\n  + z"
+' > in
+timeout 60 "$PROGRAM" in > out
+expect_equal 'a sum of 100,000 lines, after 200,000 sums' '100000 z' "$(tail -n 1 out)"
+
 # A short coefficient of any form is quick to add to a long total. Each sum starts with a fraction
 # of 20,000 digits, and later takes back all that it has added. Each takes a few seconds.
 for form in '%d' '0.%d' '%d/7' '1/%d'; do
