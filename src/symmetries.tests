@@ -35,6 +35,15 @@ test "a declaration covers only the tensor with just that name" {
     == [`-F'_{ab}`, `F_{ba}`, `F''_{ba}`, `f'_{ba}`, `F2'_{ba}`]
 }
 
+test "a declaration's first word may have capitals, but names, indices and 'in' keep their case" {
+  input = "Antisymmetric F_ij\nSYMMETRIC g_ij\nF_ij + F_ji + g_ij - g_ji\nf_ij + f_ji\n"
+  expect answers(input) == ["0", `f_{ij} + f_{ji}`]
+  expect mistakes(`Symmetric T_ijk IN i j`)
+    == ["1:17: expected 'in' or the end of the line, but found 'I'"]
+  expect mistakes(`Symmetric T_ijk in I J`)
+    == ["1:17: after 'in', list two or more of the tensor's indices, once each"]
+}
+
 test "declarations that contradict each other are refused" {
   both = "an index of T is now declared both symmetric and antisymmetric, which only a zero tensor"
   expect mistakes("symmetric T_ijk in i j\nantisymmetric T_ijk in j k") == ["2:1: {both} can be"]
