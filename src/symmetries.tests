@@ -44,6 +44,23 @@ test "a declaration's first word may have capitals, but names, indices and 'in' 
     == ["1:17: after 'in', list two or more of the tensor's indices, once each"]
 }
 
+test "the two words mean the same in any mix of capitals, wherever they stand" (capitals: u16) {
+  plain = each("symmetric", "antisymmetric")
+  var mixed = ""
+  for at in 0..plain.size {
+    letter = plain[at..at + 1]
+    mixed.add(if (capitals >> at) & 1 == 1 { letter.upper_ascii() } else { copy letter })
+  }
+
+  expect answers("{mixed} T_ij; T_ba") == answers("{plain} T_ij; T_ba")
+  expect answer("{mixed}' T_ij").contains("{mixed}'")
+
+  // Each of these has a mistake. The last has the word in the part of a line that's skipped.
+  input = each("WORD", "WORD_i", "2 WORD", "x + WORD^i", "x\n  - y WORD", "?; WORD T_ij\n+ A_ii")
+  found = mistakes(input.replace("WORD", mixed)).map(line => line.replace(mixed, plain))
+  expect not found.is_empty() and found == mistakes(input.replace("WORD", plain))
+}
+
 test "declarations that contradict each other are refused" {
   both = "an index of T is now declared both symmetric and antisymmetric, which only a zero tensor"
   expect mistakes("symmetric T_ijk in i j\nantisymmetric T_ijk in j k") == ["2:1: {both} can be"]
