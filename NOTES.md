@@ -48,5 +48,5 @@
 - `1e3`, `A^iB`, `Δx` and a declaration that ends with `in ab cd` are refused, since each could be
   read in two ways.
 - Latin indices that would spell a Greek letter are printed with spaces, as in `T_{α p i}`.
-- No tensor in a sum is called `symmetric` or `antisymmetric`, but a longer name such as
-  `symmetric'` is allowed.
+- No tensor in a sum is called `symmetric` or `antisymmetric`, in any mix of capitals, but a longer
+  name such as `symmetric'` is allowed.

@@ -54,7 +54,7 @@ fn ends_in_sum(text: Str) -> Bool {
   (code, _) = after_last(text, '\n').cut('#')
   var statement = scan.new(after_last(code, ';'))
   tokens.skip_spaces(edit statement)
-  not statement.is_at_end() and Symmetry.from_name(statement.eat_while(name_bytes)) is none
+  not statement.is_at_end() and symmetry_named(statement.eat_while(name_bytes)) is none
 }
 
 fn after_last(text: Str, separator: Ascii) -> Str { text.cut_last(separator).1 else text }
@@ -102,13 +102,17 @@ fn read_statement(edit input: Scanner, edit document: Document, indent: Size, is
   }
 
   var ahead = input
-  if Symmetry.from_name(ahead.eat_while(name_bytes)) is some(symmetry) {
+  if symmetry_named(ahead.eat_while(name_bytes)) is some(symmetry) {
     input = ahead
     declaration = read_declaration(edit input, symmetry)
     document.declarations.push(WrittenDeclaration { offset, declaration })
   } else {
     document.sums.push(read_sum(edit input, indent))
   }
+}
+
+fn symmetry_named(word: Str) -> Symmetry? {
+  Symmetry.all.first_where(symmetry => word.bytes.equals_no_case_ascii(symmetry.name))
 }
 
 // Reads what follows the keyword, such as "F_{ij}" or "R_{ijkl} in k l".
@@ -201,7 +205,7 @@ fn read_term(edit input: Scanner) -> Term {
     tokens.skip_spaces(edit input)
     offset = input.offset()
     factor = tokens.read_factor(edit input)
-    if Symmetry.from_name(factor.name) is not none {
+    if symmetry_named(factor.name) is not none {
       fail Mistake {
         offset,
         message: "'{factor.name}' starts a declaration, and can't be in a sum",
