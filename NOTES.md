@@ -1,15 +1,7 @@
 # Notes
 
 ## Open questions about the spec
-- **Is there a metric?** The spec names none, so a summed pair never trades heights: `A^i B_i` and
-  `A_i B^i` are different terms, and the trace `F^i_i` of an antisymmetric F isn't taken to be 0.
-- **What does a swap do to an upper and a lower index?** Each keeps its height as it moves, so a
-  symmetric S has `S^i_j = S_j^i`, which isn't `S^j_i`.
-- **How small is a "small term"?** The spec gives no size, so none is refused or left half tidied.
-  A large term just takes longer, and some take too long: 54 copies of T, in rings of 2 to 10 around
-  one symmetric tensor, give no answer in 20 seconds. The alternative is to refuse such a term.
-- **Is `F_{xi}` one index or two?** One, ξ, and likewise for `pi`, `mu` and `nu`. So
-  `F_{xi} v^x v^i` is accepted with three free indices. The alternative is to require `\xi`.
+None.
 
 ## Rules that must always hold
 1. A sum is accepted only if no index is written twice at one height in a term, and every term has
@@ -24,6 +16,11 @@
 8. Any list of tidied sums that the program prints reads back as the same sums.
 
 ## Other rules that a user would notice
+- No tensor is taken for a metric, so a summed pair doesn't trade heights: `A^i B_i` and `A_i B^i`
+  are different terms, and the trace `F^i_i` of an antisymmetric F isn't taken to be 0.
+- An index keeps its height in a swap, so a symmetric S has `S^i_j = S_j^i`, which isn't `S^j_i`.
+- No term is refused for its size, or left half tidied, however long it takes.
+- `F_{xi}` has the one index ξ, and `F_{x i}` has two. The same goes for `pi`, `mu` and `nu`.
 - A tensor is known by its name and its number of indices, so `R`, `R_{ij}` and `R^i_{jkl}` can be
   used together, and a declaration covers just one of them.
 - A declaration holds for the whole input, wherever it's written, and for indices at any height.
