@@ -32,7 +32,8 @@ None.
 - A term is checked even if its coefficient is 0, so `A^i + 0` is refused.
 - Only the first mistake that's found in a statement is reported. After one in the notation, the
   rest of that line is skipped, with any indented lines that start with a sign and continue its sum.
-  The next line is read as a new statement.
+  The next line is read as a new statement, even below a line that ends with a sign, and the lines
+  after it are then measured against its indent.
 - A `+` line that isn't indented enough is a statement of its own, so each one is reported, and the
   sum above it is still checked.
 - Summed indices are renamed i, j, k and so on, or μ, ν, ρ and so on if every letter in the sum is
