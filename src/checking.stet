@@ -99,7 +99,7 @@ fn first_repeat(indices: [Index]) -> Index? {
   none
 }
 
-fn free_indices(indices: [Index]) -> Set<Index> {
+pub fn free_indices(indices: [Index]) -> Set<Index> {
   claim every index: Index { result.has(index) == is_free(indices, index) }
 
   written = Set.of(indices)

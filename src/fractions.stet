@@ -81,6 +81,15 @@ pub fn Fraction.plus(self, other: Fraction) -> Fraction {
   Fraction { ..reduced, denominator: reduced.denominator.mul(own_rest).mul(other_rest) }
 }
 
+pub fn Fraction.times(self, other: Fraction) -> Fraction {
+  claim result.is_ratio(
+    @numerator.value() * other.numerator.value(),
+    @denominator.value() * other.denominator.value(),
+  )
+
+  in_lowest_terms(@numerator.mul(other.numerator), @denominator.mul(other.denominator))
+}
+
 // Returns none unless the divisor is above zero.
 pub fn Fraction.divided_by(self, divisor: Fraction) -> Fraction? {
   claim (result is not none) == (divisor.numerator.value() > 0)

@@ -14,6 +14,7 @@ test "decimals are read exactly" {
 test "numbers outgrow 64 bits" {
   largest = number("18446744073709551615")
   expect largest.plus(largest).magnitude_text() == "36893488147419103230"
+  expect largest.times(largest).magnitude_text() == "340282366920938463426481119284349108225"
   expect number("9".repeat(6000)).plus(number("1")).magnitude_text() == "1" + "0".repeat(6000)
 }
 
@@ -36,5 +37,6 @@ type Denominator = Int where 1 <= it <= 1000
 test "equal values are equal fractions" (a: i16, b: Denominator, c: i16, d: Denominator) {
   expect (ratio(a, b) == ratio(c, d)) == (a * d == c * b)
   expect ratio(a, b).plus(ratio(c, d)) == ratio(a * d + c * b, b * d)
+  expect ratio(a, b).times(ratio(c, d)) == ratio(Int(a) * c, b * d)
   expect ratio(a, b).plus(ratio(a, b).negated()) == Fraction.whole(0)
 }
