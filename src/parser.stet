@@ -9,8 +9,11 @@ import ./tokens
 
 const name_bytes = ascii_set_where(byte => byte.is_letter() or byte.is_digit() or byte == '\'')
 
-// A term, and the offset in the input at which it starts.
-pub data WrittenTerm { offset: Size, term: Term }
+const max_nesting = 100
+
+// A term, and the offset in the input at which it starts. Factors commute, so `term` has just its
+// number and its tensors, and the sums in its brackets are listed apart.
+pub data WrittenTerm { offset: Size, term: Term, brackets: List<List<WrittenTerm>> }
 
 pub data WrittenDeclaration { offset: Size, declaration: Declaration }
 
@@ -107,7 +110,7 @@ fn read_statement(edit input: Scanner, edit document: Document, indent: Size, is
     declaration = read_declaration(edit input, symmetry)
     document.declarations.push(WrittenDeclaration { offset, declaration })
   } else {
-    document.sums.push(read_sum(edit input, indent))
+    document.sums.push(read_outer_sum(edit input, indent))
   }
 }
 
@@ -171,47 +174,91 @@ fn are_two_or_more_letters(labels: [Label]) -> Bool {
     and Set.of(labels).size == labels.size
 }
 
-fn read_sum(edit input: Scanner, indent: Size) -> List<WrittenTerm> {
+// Reads the sum that makes up the rest of a statement.
+fn read_outer_sum(edit input: Scanner, indent: Size) -> List<WrittenTerm> {
+  sum = read_sum(edit input, indent, depth: 0)
+  if input.peek() == ')' {
+    fail Mistake { offset: input.offset(), message: "this bracket was never opened" }
+  }
+
+  sum
+}
+
+// Reads any terms that come before a ')' or the end of the statement. `depth` counts the brackets
+// around them.
+fn read_sum(edit input: Scanner, indent: Size, depth: Size) -> List<WrittenTerm> {
   var sum = List<WrittenTerm>()
-  while not is_at_statement_end(input) or continue_sum(edit input, indent) {
+  while input.peek() != ')'
+      and (not is_at_statement_end(input) or continue_sum(edit input, indent)) {
     is_negative = input.eat("-")
     has_sign = is_negative or input.eat("+")
     if not has_sign and not sum.is_empty() { fail tokens.unexpected(input, "a tensor, '+' or '-'") }
 
     // A sum goes on after a line that ends with a sign.
     skip_blank_lines(edit input)
-    offset = input.offset()
-    var term = read_term(edit input)
-    if is_negative { term.coefficient = term.coefficient.negated() }
-    sum.push(WrittenTerm { offset, term })
+    var written = read_term(edit input, indent, depth)
+    if is_negative {
+      written.term.coefficient = written.term.coefficient.negated()
+    }
+
+    sum.push(written)
   }
 
   sum
 }
 
-fn read_term(edit input: Scanner) -> Term {
+fn read_term(edit input: Scanner, indent: Size, depth: Size) -> WrittenTerm {
+  offset = input.offset()
   has_number = tokens.is_at_digit(input)
-  if not has_number and not tokens.is_at_letter(input) {
+  if not has_number and not is_at_factor(input) {
     fail tokens.unexpected(input, "a number or a tensor")
   }
 
   coefficient = if has_number { tokens.read_coefficient(edit input) } else { Fraction.whole(1) }
-  var factors = List<Factor>()
+  var written = WrittenTerm { offset, term: Term { coefficient, factors: [] }, brackets: [] }
   loop {
     tokens.skip_spaces(edit input)
     has_times = input.eat("*")
-    if not has_times and not tokens.is_at_letter(input) { return Term { coefficient, factors } }
+    if not has_times and not is_at_factor(input) { return written }
 
     tokens.skip_spaces(edit input)
-    offset = input.offset()
-    factor = tokens.read_factor(edit input)
-    if symmetry_named(factor.name) is not none {
-      fail Mistake {
-        offset,
-        message: "'{factor.name}' starts a declaration, and can't be in a sum",
-      }
+    if input.peek() == '(' {
+      written.brackets.push(read_bracket(edit input, indent, depth))
+    } else {
+      written.term.factors.push(read_tensor(edit input))
     }
-
-    factors.push(factor)
   }
+}
+
+fn is_at_factor(input: Scanner) -> Bool { tokens.is_at_letter(input) or input.peek() == '(' }
+
+fn read_bracket(edit input: Scanner, indent: Size, depth: Size) -> List<WrittenTerm> {
+  offset = input.offset()
+  if depth == max_nesting {
+    fail Mistake { offset, message: "brackets can't be nested more than {max_nesting} deep" }
+  }
+
+  _ = input.eat("(")
+  tokens.skip_spaces(edit input)
+  sum = read_sum(edit input, indent, depth + 1)
+  if not input.eat(")") {
+    fail Mistake { offset, message: "this bracket is never closed" }
+  }
+
+  if sum.is_empty() { fail Mistake { offset, message: "this bracket is empty" } }
+  if tokens.is_at_height(input) {
+    fail Mistake { offset: input.offset(), message: "a bracket can't have an index or a power" }
+  }
+
+  sum
+}
+
+fn read_tensor(edit input: Scanner) -> Factor {
+  offset = input.offset()
+  factor = tokens.read_factor(edit input)
+  if symmetry_named(factor.name) is not none {
+    fail Mistake { offset, message: "'{factor.name}' starts a declaration, and can't be in a sum" }
+  }
+
+  factor
 }

@@ -91,8 +91,8 @@ test "indices need braces just if there are several, and more follow" {
 }
 
 test "each line's mistake is found" {
-  expect parse("a +\n(b + c)\nd\ne / 2\nf * 2\ng -").mistakes == [
-    Mistake { offset: 4, message: "expected a number or a tensor, but found '('" },
+  expect parse("a +\n[b + c]\nd\ne / 2\nf * 2\ng -").mistakes == [
+    Mistake { offset: 4, message: "expected a number or a tensor, but found '['" },
     Mistake { offset: 16, message: "expected a tensor, '+' or '-', but found '/'" },
     Mistake { offset: 24, message: "expected a tensor, but found '2'" },
     Mistake { offset: 29, message: "expected a number or a tensor, but found the end of the line" },

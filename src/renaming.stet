@@ -1,6 +1,5 @@
 // Gives summed indices standard names, without capturing a free one.
 import ./checking { CheckedSum }
-import ./greek
 import ./terms { Index, Letter }
 
 // Each is in alphabetical order, so that names are handed out in the order that they're sorted in.
@@ -17,14 +16,10 @@ pub spec fn Names.protect(self, indices: [Index]) -> Bool {
   }
 }
 
-pub fn Names.for_sum(sum: CheckedSum) -> Names {
+pub fn Names.for_sum(sum: CheckedSum, is_greek: Bool) -> Names {
   claim every letter: Letter {
     result.free.has(letter) == any index in sum.free { index.letter() == letter }
   }
-
-  is_greek = sum.terms.all(term => {
-    term.indices().all(index => index.letter() is not some(letter) or greek.is_letter(letter.base))
-  })
 
   Names { free: Set.of(sum.free.filter_map(index => index.letter())), is_greek }
 }

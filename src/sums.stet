@@ -4,16 +4,55 @@ import ./expansion { Space }
 import ./mistakes { Mistake }
 import ./parser { WrittenTerm }
 import ./printing
-import ./terms { Index }
+import ./terms { Factor, Index, Term }
 
-pub fn check(sum: [WrittenTerm], space: Space?) -> CheckedSum {
+// A sum that follows the rules, as do the sums in its brackets.
+//
+// In the outline, a bracket counts as a tensor that has the bracket's free indices, and comes after
+// the term's real tensors. `brackets` lists the sums that those stand for, term by term.
+pub type Sum { pub readonly outline: CheckedSum, pub readonly brackets: List<List<Sum>> }
+
+pub fn check(sum: [WrittenTerm], space: Space?) -> Sum {
   if space is some(chosen) {
     for written in sum { check_components(written, chosen) }
   }
 
-  checking.check(sum.map(written => written.term)) catch bad {
+  var outlines = List<Term>(), brackets = List<List<Sum>>()
+  for written in sum {
+    inner = written.brackets.map(bracket => check(bracket, space))
+    var term = copy written.term
+    for bracket in inner { term.factors.push(bracket.stand_in()) }
+    outlines.push(term)
+    brackets.push(inner)
+  }
+
+  outline = checking.check(outlines) catch bad {
     fail Mistake { offset: sum[bad.position].offset, message: describe(bad.problem) }
   }
+
+  Sum { outline, brackets }
+}
+
+fn Sum.stand_in(self) -> Factor { Factor { name: "()", indices: @outline.free.keys() } }
+
+// Returns the real tensors of one term.
+pub fn Sum.tensors_at(self, position: Size) -> [Factor] {
+  from self
+
+  factors = @outline.terms[position].factors
+  factors[..factors.size - @brackets[position].size]
+}
+
+// Tests the tensors in the brackets too.
+pub fn Sum.any_tensor(self, matches: fn(Factor) -> Bool) -> Bool {
+  for position, inner in @brackets {
+    if @tensors_at(position).any(matches) { return true }
+    for bracket in inner {
+      if bracket.any_tensor(matches) { return true }
+    }
+  }
+
+  false
 }
 
 fn check_components(written: WrittenTerm, space: Space) {

@@ -1,5 +1,6 @@
 // What an expression is made of: indices, factors and terms.
 import ./fractions { Fraction }
+import ./greek
 
 // The name of an index, such as i, μ or j''.
 pub data Letter { primes: Size = 0, base: Char }
@@ -33,6 +34,10 @@ pub fn Index.partner(self) -> Index {
   claim result.label == @label and result.height != @height
 
   Index { height: if @height == :up { :down } else { :up }, label: @label }
+}
+
+pub fn Factor.has_latin_letter(self) -> Bool {
+  @indices.any(index => index.letter() is some(letter) and not greek.is_letter(letter.base))
 }
 
 pub fn Term.indices(self) -> List<Index> { @factors.flat_map(factor => factor.indices) }

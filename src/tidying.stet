@@ -14,13 +14,13 @@ spec fn standard_terms(sum: [Term], symmetries: Symmetries, names: Names) -> [Te
   if standardize(last, symmetries, names) is some(standard) { others + [standard] } else { others }
 }
 
-pub fn tidy(sum: CheckedSum, symmetries: Symmetries) -> List<Term> {
-  claim is_combined(result, standard_terms(sum.terms, symmetries, Names.for_sum(sum)))
+pub fn tidy(sum: CheckedSum, symmetries: Symmetries, is_greek: Bool) -> List<Term> {
+  claim is_combined(result, standard_terms(sum.terms, symmetries, Names.for_sum(sum, is_greek)))
 
   // The answer follows the rules too, and has the free indices of what was written.
   claim every term in result { sum.admits(term.factors) }
 
-  names = Names.for_sum(sum)
+  names = Names.for_sum(sum, is_greek)
   var total = Total.new()
   for done, term in sum.terms {
     invariant total.added == standard_terms(sum.terms[..done], symmetries, names)

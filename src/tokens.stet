@@ -76,6 +76,14 @@ pub fn read_factor(edit input: Scanner) -> Factor {
     for label in labels { indices.push(Index { height, label }) }
   }
 
+  // φ(x) may be a function of x, or a product.
+  if input.peek() == '(' {
+    fail Mistake {
+      offset: input.offset(),
+      message: "a tensor takes no arguments, so put a space before this bracket if it's a product",
+    }
+  }
+
   Factor { name, indices }
 }
 
@@ -85,6 +93,11 @@ fn read_height(edit input: Scanner) -> Height? {
   height = try Height.all.first_where(height => input.rest.starts_with(height.mark))
   _ = input.eat(height.mark)
   height
+}
+
+pub fn is_at_height(input: Scanner) -> Bool {
+  var ahead = copy input
+  read_height(edit ahead) is not none
 }
 
 fn read_name(edit input: Scanner) -> Text {
@@ -122,8 +135,7 @@ fn read_bare(edit input: Scanner) -> List<Label> {
   labels = read_labels(edit input)
 
   // The v in u^iv_i may be a second tensor or a second index, and so may the B in A^iB.
-  var ahead = copy input
-  runs_into_indices = labels.size > 1 and read_height(edit ahead) is not none
+  runs_into_indices = labels.size > 1 and is_at_height(input)
   runs_into_capital = labels[1..].any(is_capital) and not is_capital(labels[0])
   if runs_into_indices or runs_into_capital {
     fail Mistake { offset, message: "put a space before the next tensor, or indices in braces" }
@@ -140,12 +152,18 @@ fn is_at_label(input: Scanner) -> Bool {
   is_at_letter(input) or is_at_digit(input) or input.peek() == '('
 }
 
+// In v^i(12) the parentheses hold an index, but in v^i(2 a) they don't.
+fn is_at_bracket(input: Scanner) -> Bool {
+  var ahead = copy input
+  ahead.eat("(") and (ahead.eat_while(digits).is_empty() or not ahead.eat(")"))
+}
+
 // Reads one or more indices that have nothing between them.
 fn read_labels(edit input: Scanner) -> List<Label> {
   if not is_at_label(input) { fail unexpected(input, "an index") }
 
   var labels = List<Label>()
-  while is_at_label(input) {
+  while labels.is_empty() or (is_at_label(input) and not is_at_bracket(input)) {
     if is_at_letter(input) {
       var letters = read_letters(edit input).char_list().map(base => Letter { base })
       letters[letters.size - 1].primes = input.eat_while("'").size

@@ -1,20 +1,19 @@
 // Takes an input from its text to the lines that are printed for it.
-import ./checking { CheckedSum }
 import ./expansion { Space, Values }
+import ./flattening
 import ./mistakes { Mistake, Mistakes }
 import ./parser { WrittenDeclaration }
 import ./printing
-import ./sums
+import ./sums { Sum }
 import ./symmetries { Symmetries }
 import ./terms { Term }
-import ./tidying
 
 // An input that has no mistakes. If it has a space, its sums are spelled out in that.
-pub type Worksheet { symmetries: Symmetries, sums: List<CheckedSum>, space: Space? }
+pub type Worksheet { symmetries: Symmetries, sums: List<Sum>, space: Space? }
 
 pub fn Worksheet.read(text: Str, space: Space?) -> Worksheet {
   document = parser.parse(text)
-  var mistakes = document.mistakes, symmetries = Symmetries.new(), checked = List<CheckedSum>()
+  var mistakes = document.mistakes, symmetries = Symmetries.new(), checked = List<Sum>()
   for written in document.declarations {
     declare(edit symmetries, written) catch mistake { mistakes.push(mistake) }
   }
@@ -32,10 +31,11 @@ pub fn Worksheet.read(text: Str, space: Space?) -> Worksheet {
 
 pub fn Worksheet.write_answers<E>(self, write_line: fn(Str) fails E) {
   for sum in @sums {
-    tidied = tidying.tidy(sum, @symmetries)
+    is_greek = not sum.any_tensor(tensor => tensor.has_latin_letter())
+    tidied = flattening.flatten(sum, @symmetries, is_greek)
     write_line(printing.sum_text(tidied))
     if @space is some(space) and not tidied.is_empty() {
-      free = sum.free.filter_map(index => index.letter()).sorted()
+      free = sum.outline.free.filter_map(index => index.letter()).sorted()
       space.each_choice(free, values => {
         write_line(component_line(values, space.spell_out(tidied, values, @symmetries)))
       })

@@ -1,0 +1,55 @@
+// Turns a sum with brackets into a tidied one without.
+import ./checking { CheckedSum }
+import ./multiplying { Operand }
+import ./sums { Sum }
+import ./symmetries { Symmetries }
+import ./terms { Term }
+import ./tidying
+
+pub fn flatten(sum: Sum, symmetries: Symmetries, is_greek: Bool = false) -> List<Term> {
+  if sum.brackets.all(inner => inner.is_empty()) {
+    return tidying.tidy(sum.outline, symmetries, is_greek)
+  }
+
+  var products = List<Term>()
+  for position in 0..sum.brackets.size {
+    products.append(multiply_out(operands_at(sum, position, symmetries), symmetries))
+  }
+
+  if products.is_empty() { return [] }
+
+  flat = check_products(products)
+  if flat.free != sum.outline.free { panic("multiplying out has changed the free indices") }
+  tidying.tidy(flat, symmetries, is_greek)
+}
+
+// Returns the sums whose product is one term.
+fn operands_at(sum: Sum, position: Size, symmetries: Symmetries) -> List<Operand> {
+  own = Term { ..sum.outline.terms[position], factors: sum.tensors_at(position) }
+  var operands: List<Operand> = [Operand.bracket([own])]
+  for bracket in sum.brackets[position] {
+    operands.push(Operand.bracket(flatten(bracket, symmetries)))
+  }
+
+  operands
+}
+
+// Terms are combined between one operand and the next, or thirty copies of (a + b) would make 2^30
+// of them. Single terms go in first, so that their symmetries help with that.
+fn multiply_out(operands: [Operand], symmetries: Symmetries) -> List<Term> {
+  var products = multiplying.multiply(operands.filter(operand => operand.terms.size <= 1))
+  for operand in operands {
+    if operand.terms.size <= 1 { continue }
+    if products.size > 1 {
+      products = tidying.tidy(check_products(products), symmetries, is_greek: false)
+    }
+
+    products = multiplying.multiply([Operand.bracket(products), operand])
+  }
+
+  products
+}
+
+fn check_products(products: [Term]) -> CheckedSum {
+  checking.check(products) catch _ { panic("multiplying out has broken the index rules") }
+}
