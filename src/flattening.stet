@@ -1,19 +1,27 @@
-// Turns a sum with brackets into a tidied one without.
+// Turns a sum into a tidied one that has no brackets, and no tensors that a definition covers.
 import ./checking { CheckedSum }
+import ./definitions { Definitions }
 import ./multiplying { Operand }
 import ./sums { Sum }
 import ./symmetries { Symmetries }
 import ./terms { Term }
 import ./tidying
 
-pub fn flatten(sum: Sum, symmetries: Symmetries, is_greek: Bool = false) -> List<Term> {
-  if sum.brackets.all(inner => inner.is_empty()) {
+pub fn flatten(
+  sum: Sum,
+  definitions: Definitions,
+  symmetries: Symmetries,
+  is_greek: Bool = false,
+) -> List<Term> {
+  if sum.brackets.all(inner => inner.is_empty())
+      and definitions.used_by(sum, symmetries).is_empty() {
     return tidying.tidy(sum.outline, symmetries, is_greek)
   }
 
   var products = List<Term>()
   for position in 0..sum.brackets.size {
-    products.append(multiply_out(operands_at(sum, position, symmetries), symmetries))
+    operands = operands_at(sum, position, definitions, symmetries)
+    products.append(multiply_out(operands, symmetries))
   }
 
   if products.is_empty() { return [] }
@@ -24,11 +32,25 @@ pub fn flatten(sum: Sum, symmetries: Symmetries, is_greek: Bool = false) -> List
 }
 
 // Returns the sums whose product is one term.
-fn operands_at(sum: Sum, position: Size, symmetries: Symmetries) -> List<Operand> {
-  own = Term { ..sum.outline.terms[position], factors: sum.tensors_at(position) }
-  var operands: List<Operand> = [Operand.bracket([own])]
+fn operands_at(
+  sum: Sum,
+  position: Size,
+  definitions: Definitions,
+  symmetries: Symmetries,
+) -> List<Operand> {
+  var rest = Term { coefficient: sum.outline.terms[position].coefficient, factors: [] }
+  var operands = List<Operand>()
+  for tensor in sum.tensors_at(position) {
+    if definitions.replacement(tensor, symmetries) is some(operand) {
+      operands.push(operand)
+    } else {
+      rest.factors.push(tensor)
+    }
+  }
+
+  operands.push(Operand.bracket([rest]))
   for bracket in sum.brackets[position] {
-    operands.push(Operand.bracket(flatten(bracket, symmetries)))
+    operands.push(Operand.bracket(flatten(bracket, definitions, symmetries)))
   }
 
   operands

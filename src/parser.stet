@@ -17,8 +17,12 @@ pub data WrittenTerm { offset: Size, term: Term, brackets: List<List<WrittenTerm
 
 pub data WrittenDeclaration { offset: Size, declaration: Declaration }
 
+// `sum` is none if the statement has a mistake in its notation.
+pub data WrittenDefinition { offset: Size, tensor: Factor, sum: List<WrittenTerm>? }
+
 pub data Document {
   declarations: List<WrittenDeclaration> = [],
+  definitions: List<WrittenDefinition> = [],
   sums: List<List<WrittenTerm>> = [],
   mistakes: List<Mistake> = [],
 }
@@ -105,10 +109,14 @@ fn read_statement(edit input: Scanner, edit document: Document, indent: Size, is
   }
 
   var ahead = input
-  if symmetry_named(ahead.eat_while(name_bytes)) is some(symmetry) {
+  word = ahead.eat_while(name_bytes)
+  if symmetry_named(word) is some(symmetry) {
     input = ahead
     declaration = read_declaration(edit input, symmetry)
     document.declarations.push(WrittenDeclaration { offset, declaration })
+  } else if is_define(word) {
+    input = ahead
+    read_definition(edit input, edit document.definitions, offset, indent)
   } else {
     document.sums.push(read_outer_sum(edit input, indent))
   }
@@ -118,11 +126,38 @@ fn symmetry_named(word: Str) -> Symmetry? {
   Symmetry.all.first_where(symmetry => word.bytes.equals_no_case_ascii(symmetry.name))
 }
 
+fn is_define(word: Str) -> Bool { word.bytes.equals_no_case_ascii("define") }
+
+// Reads what follows the keyword, such as "v_i = g_{ij} v^j". The definition is listed even if its
+// sum can't be read, so that its uses aren't taken for ordinary tensors and blamed for that.
+fn read_definition(
+  edit input: Scanner,
+  edit definitions: List<WrittenDefinition>,
+  start: Size,
+  indent: Size,
+) {
+  tokens.skip_spaces(edit input)
+  offset = input.offset()
+  tensor = read_tensor(edit input)
+  definitions.push(WrittenDefinition { offset: start, tensor, sum: none })
+  if not are_different_letters(tensor.indices.map(index => index.label)) {
+    fail Mistake { offset, message: "a defined tensor's indices have to be different letters" }
+  }
+
+  tokens.skip_spaces(edit input)
+  if not input.eat("=") { fail tokens.unexpected(input, "'='") }
+
+  tokens.skip_spaces(edit input)
+  sum = read_outer_sum(edit input, indent)
+  if sum.is_empty() { fail tokens.unexpected(input, "a sum") }
+  definitions[definitions.size - 1].sum = sum
+}
+
 // Reads what follows the keyword, such as "F_{ij}" or "R_{ijkl} in k l".
 fn read_declaration(edit input: Scanner, symmetry: Symmetry) -> Declaration {
   tokens.skip_spaces(edit input)
   offset = input.offset()
-  factor = tokens.read_factor(edit input)
+  factor = read_any_tensor(edit input)
   labels = factor.indices.map(index => index.label)
   if not are_two_or_more_letters(labels) {
     fail Mistake {
@@ -169,9 +204,11 @@ fn read_chosen_slots(edit input: Scanner, labels: [Label]) -> List<Size> {
 }
 
 fn are_two_or_more_letters(labels: [Label]) -> Bool {
-  labels.size >= 2
-    and labels.all(label => label is :letter(_))
-    and Set.of(labels).size == labels.size
+  labels.size >= 2 and are_different_letters(labels)
+}
+
+fn are_different_letters(labels: [Label]) -> Bool {
+  labels.all(label => label is :letter(_)) and Set.of(labels).size == labels.size
 }
 
 // Reads the sum that makes up the rest of a statement.
@@ -253,11 +290,22 @@ fn read_bracket(edit input: Scanner, indent: Size, depth: Size) -> List<WrittenT
   sum
 }
 
+// Reads a tensor that a sum may have.
 fn read_tensor(edit input: Scanner) -> Factor {
   offset = input.offset()
-  factor = tokens.read_factor(edit input)
+  factor = read_any_tensor(edit input)
   if symmetry_named(factor.name) is not none {
     fail Mistake { offset, message: "'{factor.name}' starts a declaration, and can't be in a sum" }
+  }
+
+  factor
+}
+
+fn read_any_tensor(edit input: Scanner) -> Factor {
+  offset = input.offset()
+  factor = tokens.read_factor(edit input)
+  if is_define(factor.name) {
+    fail Mistake { offset, message: "'{factor.name}' starts a definition, and can't name a tensor" }
   }
 
   factor

@@ -1,6 +1,7 @@
 // Checks a sum as it was written, and says where its mistake is.
 import ./checking { CheckedSum, Problem }
 import ./expansion { Space }
+import ./greek
 import ./mistakes { Mistake }
 import ./parser { WrittenTerm }
 import ./printing
@@ -43,16 +44,24 @@ pub fn Sum.tensors_at(self, position: Size) -> [Factor] {
   factors[..factors.size - @brackets[position].size]
 }
 
-// Tests the tensors in the brackets too.
-pub fn Sum.any_tensor(self, matches: fn(Factor) -> Bool) -> Bool {
+// Visits the tensors in the brackets too.
+pub fn Sum.each_tensor(self, visit: fn(Factor)) {
   for position, inner in @brackets {
-    if @tensors_at(position).any(matches) { return true }
-    for bracket in inner {
-      if bracket.any_tensor(matches) { return true }
-    }
+    for tensor in @tensors_at(position) { visit(tensor) }
+    for bracket in inner { bracket.each_tensor(visit) }
   }
+}
 
-  false
+// Returns whether all of the sum's letters are Greek, or none if it has no letters.
+pub fn Sum.is_greek(self) -> Bool? {
+  var is_greek: Bool? = none
+  @each_tensor(tensor => {
+    for letter in tensor.letters() {
+      is_greek = is_greek != false and greek.is_letter(letter.base)
+    }
+  })
+
+  is_greek
 }
 
 fn check_components(written: WrittenTerm, space: Space) {
@@ -72,7 +81,7 @@ fn describe(problem: Problem) -> Text {
   }
 }
 
-fn describe_free(free: Set<Index>) -> Text {
+pub fn describe_free(free: Set<Index>) -> Text {
   if free.is_empty() { return "no free indices" }
 
   noun = if free.size == 1 { "index" } else { "indices" }

@@ -1,6 +1,5 @@
 // What an expression is made of: indices, factors and terms.
 import ./fractions { Fraction }
-import ./greek
 
 // The name of an index, such as i, μ or j''.
 pub data Letter { primes: Size = 0, base: Char }
@@ -36,9 +35,7 @@ pub fn Index.partner(self) -> Index {
   Index { height: if @height == :up { :down } else { :up }, label: @label }
 }
 
-pub fn Factor.has_latin_letter(self) -> Bool {
-  @indices.any(index => index.letter() is some(letter) and not greek.is_letter(letter.base))
-}
+pub fn Factor.letters(self) -> List<Letter> { @indices.filter_map(index => index.letter()) }
 
 pub fn Term.indices(self) -> List<Index> { @factors.flat_map(factor => factor.indices) }
 

@@ -1,4 +1,6 @@
 // Takes an input from its text to the lines that are printed for it.
+import ./definitions { Definitions }
+import ./drafts { Drafts }
 import ./expansion { Space, Values }
 import ./flattening
 import ./mistakes { Mistake, Mistakes }
@@ -9,7 +11,12 @@ import ./symmetries { Symmetries }
 import ./terms { Term }
 
 // An input that has no mistakes. If it has a space, its sums are spelled out in that.
-pub type Worksheet { symmetries: Symmetries, sums: List<Sum>, space: Space? }
+pub type Worksheet {
+  symmetries: Symmetries,
+  definitions: Definitions,
+  sums: List<Sum>,
+  space: Space?,
+}
 
 pub fn Worksheet.read(text: Str, space: Space?) -> Worksheet {
   document = parser.parse(text)
@@ -18,6 +25,7 @@ pub fn Worksheet.read(text: Str, space: Space?) -> Worksheet {
     declare(edit symmetries, written) catch mistake { mistakes.push(mistake) }
   }
 
+  drafts = Drafts.check(document.definitions, symmetries, space, edit mistakes)
   for sum in document.sums {
     checked.push(sums.check(sum, space)) catch mistake { mistakes.push(mistake) }
   }
@@ -26,13 +34,14 @@ pub fn Worksheet.read(text: Str, space: Space?) -> Worksheet {
     fail Mistakes { all: mistakes.sorted_by(each => each.offset) }
   }
 
-  Worksheet { symmetries, sums: checked, space }
+  definitions = drafts.into_definitions(checked, symmetries)
+  Worksheet { symmetries, definitions, sums: checked, space }
 }
 
 pub fn Worksheet.write_answers<E>(self, write_line: fn(Str) fails E) {
   for sum in @sums {
-    is_greek = not sum.any_tensor(tensor => tensor.has_latin_letter())
-    tidied = flattening.flatten(sum, @symmetries, is_greek)
+    is_greek = sum.is_greek() else @definitions.are_greek_for(sum, @symmetries)
+    tidied = flattening.flatten(sum, @definitions, @symmetries, is_greek)
     write_line(printing.sum_text(tidied))
     if @space is some(space) and not tidied.is_empty() {
       free = sum.outline.free.filter_map(index => index.letter()).sorted()

@@ -5,6 +5,7 @@ const valid_input = """
   antisymmetric R_\{abcd} in a b; symmetric g_ij # a comment
   -1.5/2 * R^\{\\mu nu}\{}_\{μ1} g_\{ν k'} +
     x2 v_k'_(1)
+  define v_\{ab} = (u_a - 2 (w_a)) y_b
   """
 
 expect helpers.mistakes(valid_input) == []

@@ -1,0 +1,106 @@
+// Checks an input's definitions, and works out the ones that are needed.
+import graph { Graph }
+import ./definitions { Definition, Definitions }
+import ./expansion { Space }
+import ./flattening
+import ./greek
+import ./mistakes { Mistake }
+import ./parser { WrittenDefinition, WrittenTerm }
+import ./sums { Sum }
+import ./symmetries { Symmetries }
+import ./terms { Factor }
+
+// `sum` is none if the definition has a mistake, which has been reported.
+data Draft { offset: Size, tensor: Factor, sum: Sum? }
+
+// `uses` leads from each definition's number to those of the definitions that its sum uses.
+pub type Drafts { all: List<Draft>, uses: Graph, definitions: Definitions }
+
+pub fn Drafts.check(
+  written: [WrittenDefinition],
+  symmetries: Symmetries,
+  space: Space?,
+  edit mistakes: List<Mistake>,
+) -> Drafts {
+  var all = List<Draft>(), definitions = Definitions.new()
+  for number, definition in written {
+    WrittenDefinition { offset, tensor, .. } = definition
+    is_repeat = definitions.covering(tensor, symmetries) is not none
+    definitions.cover(tensor, number, symmetries)
+    sum = check_definition(definition, is_repeat, space) catch mistake {
+      mistakes.push(mistake)
+      none
+    }
+
+    all.push(Draft { offset, tensor, sum })
+  }
+
+  uses = Graph.of(all, (edit edges, draft) => {
+    if draft.sum is some(sum) {
+      for number in definitions.used_by(sum, symmetries) { edges.add(number) }
+    }
+  })
+
+  var drafts = Drafts { all, uses, definitions }
+  drafts.refuse_circles(edit mistakes)
+  drafts
+}
+
+// Returns none if the parser has already reported a mistake.
+fn check_definition(written: WrittenDefinition, is_repeat: Bool, space: Space?) -> Sum? {
+  WrittenDefinition { offset, tensor, .. } = written
+  terms = try written.sum
+  if is_repeat {
+    fail Mistake {
+      offset,
+      message: "{tensor.name} is defined twice, since an earlier definition covers the same uses",
+    }
+  }
+
+  sum = sums.check(terms, space)
+  expected = Set.of(tensor.indices)
+  if sum.outline.free == expected or is_just_zero(terms) { return sum }
+  fail Mistake {
+    offset,
+    message: "this definition's sum has {sums.describe_free(sum.outline.free)}, but its tensor has "
+      + sums.describe_free(expected),
+  }
+}
+
+fn is_just_zero(sum: [WrittenTerm]) -> Bool {
+  [WrittenTerm { term, brackets, .. }] = sum else return false
+  term.coefficient.is_zero() and term.factors.is_empty() and brackets.is_empty()
+}
+
+fn Drafts.refuse_circles(edit self, edit mistakes: List<Mistake>) {
+  components = @uses.strongly_connected_components()
+  for number, edit draft in @all {
+    if not @uses.is_on_cycle(components, number) { continue }
+
+    draft.sum = none
+    mistakes.push(Mistake {
+      offset: draft.offset,
+      message: "the definition of {draft.tensor.name} leads back to itself",
+    })
+  }
+}
+
+// Works out every definition that these sums draw on. The input mustn't have any mistakes.
+pub fn Drafts.into_definitions(take self, used_in: [Sum], symmetries: Symmetries) -> Definitions {
+  needed = used_in.flat_map(sum => @definitions.used_by(sum, symmetries))
+  for number in @uses.postorder(needed.map(number => Int(number))) {
+    @definitions.worked_out[number] = @work_out(number, symmetries)
+  }
+
+  @definitions
+}
+
+// The definitions that this one uses have to be worked out first.
+fn Drafts.work_out(self, number: Size, symmetries: Symmetries) -> Definition {
+  tensor = @all[number].tensor
+  sum = @all[number].sum else panic("a definition with a mistake is worked out")
+  is_greek = tensor.letters().all(letter => greek.is_letter(letter.base))
+    and sum.is_greek() != false
+    and @definitions.are_greek_for(sum, symmetries)
+  Definition { tensor, terms: flattening.flatten(sum, @definitions, symmetries), is_greek }
+}
