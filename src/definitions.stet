@@ -65,7 +65,7 @@ fn shape_of(take tensor: Factor, symmetries: Symmetries) -> Shape {
   Shape { name: tensor.name, heights: tensor.indices.map(index => index.height) }
 }
 
-fn with_sign(sum: [Term], sign: Sign) -> List<Term> {
+pub fn with_sign(sum: [Term], sign: Sign) -> List<Term> {
   match sign {
     :plus => sum
     :minus => sum.map(term => Term { ..term, coefficient: term.coefficient.negated() })

@@ -6,7 +6,9 @@ import ./flattening
 import ./greek
 import ./mistakes { Mistake }
 import ./parser { WrittenDefinition, WrittenTerm }
+import ./printing
 import ./sums { Sum }
+import ./swaps
 import ./symmetries { Symmetries }
 import ./terms { Factor }
 
@@ -43,6 +45,7 @@ pub fn Drafts.check(
 
   var drafts = Drafts { all, uses, definitions }
   drafts.refuse_circles(edit mistakes)
+  drafts.check_symmetries(symmetries, edit mistakes)
   drafts
 }
 
@@ -85,10 +88,37 @@ fn Drafts.refuse_circles(edit self, edit mistakes: List<Mistake>) {
   }
 }
 
+// Works out the definitions that have a symmetry to keep, and those that they draw on. One with a
+// mistake is left out, and so is every one that draws on it.
+fn Drafts.check_symmetries(edit self, symmetries: Symmetries, edit mistakes: List<Mistake>) {
+  var needed = List<Int>()
+  for number, draft in @all {
+    if not swaps.at_one_height(draft.tensor, symmetries).is_empty() { needed.push(number) }
+  }
+
+  for number in @uses.postorder(needed) {
+    is_ready = @uses.successors(number).all(used => @definitions.worked_out.has(used))
+    if @all[number].sum is none or not is_ready { continue }
+
+    definition = @work_out(number, symmetries)
+    if swaps.first_broken(definition, symmetries) is some(swap) {
+      mistakes.push(Mistake {
+        offset: @all[number].offset,
+        message: "this sum isn't {swap.symmetry.name} in {printing.letter_text(swap.first)} and "
+          + "{printing.letter_text(swap.second)}, but a definition has to be symmetric or "
+          + "antisymmetric wherever its tensor is",
+      })
+    } else {
+      @definitions.worked_out[number] = definition
+    }
+  }
+}
+
 // Works out every definition that these sums draw on. The input mustn't have any mistakes.
 pub fn Drafts.into_definitions(take self, used_in: [Sum], symmetries: Symmetries) -> Definitions {
   needed = used_in.flat_map(sum => @definitions.used_by(sum, symmetries))
   for number in @uses.postorder(needed.map(number => Int(number))) {
+    if @definitions.worked_out.has(number) { continue }
     @definitions.worked_out[number] = @work_out(number, symmetries)
   }
 

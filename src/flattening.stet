@@ -62,14 +62,17 @@ fn multiply_out(operands: [Operand], symmetries: Symmetries) -> List<Term> {
   var products = multiplying.multiply(operands.filter(operand => operand.terms.size <= 1))
   for operand in operands {
     if operand.terms.size <= 1 { continue }
-    if products.size > 1 {
-      products = tidying.tidy(check_products(products), symmetries, is_greek: false)
-    }
-
+    if products.size > 1 { products = tidy_products(products, symmetries) }
     products = multiplying.multiply([Operand.bracket(products), operand])
   }
 
   products
+}
+
+// Tidies what `multiply` has returned, with Latin names.
+pub fn tidy_products(products: [Term], symmetries: Symmetries) -> List<Term> {
+  if products.is_empty() { return [] }
+  tidying.tidy(check_products(products), symmetries, is_greek: false)
 }
 
 fn check_products(products: [Term]) -> CheckedSum {
