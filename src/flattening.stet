@@ -57,16 +57,25 @@ fn operands_at(
 }
 
 // Terms are combined between one operand and the next, or thirty copies of (a + b) would make 2^30
-// of them. Single terms go in first, so that their symmetries help with that.
+// of them. More of them combine if the single terms go in first, with their symmetries, and then
+// each time the operand that's summed most with the product so far.
 fn multiply_out(operands: [Operand], symmetries: Symmetries) -> List<Term> {
   var products = multiplying.multiply(operands.filter(operand => operand.terms.size <= 1))
-  for operand in operands {
-    if operand.terms.size <= 1 { continue }
+  var waiting = operands.filter(operand => operand.terms.size > 1)
+  while not products.is_empty() and not waiting.is_empty() {
     if products.size > 1 { products = tidy_products(products, symmetries) }
-    products = multiplying.multiply([Operand.bracket(products), operand])
+
+    so_far = Operand.bracket(products)
+    next = waiting.find_max_by(operand => letters_in_common(so_far, operand))
+      else panic("an operand is waiting")
+    products = multiplying.multiply([so_far, waiting.remove(next)])
   }
 
   products
+}
+
+fn letters_in_common(bracket: Operand, other: Operand) -> Int {
+  other.labels.count((_, label) => label is :letter(letter) and bracket.labels.has(letter))
 }
 
 // Tidies what `multiply` has returned, with Latin names.

@@ -70,3 +70,38 @@ expect_equal '823,543 products' '  = 5040 e^{1234567} e_{1234567}' "$(tail -n 1 
 
 echo 'A^i_j B^j_k' | "$PROGRAM" --dimension 50 > out
 expect_equal 'a product of 50 by 50 matrices' 2501 "$(grep -c '' out)"
+
+# Brackets and definitions. Each of these takes a few seconds at most.
+count_terms() { timeout 60 "$PROGRAM" in | awk '{ print gsub(/ [-+] /, "") + 1 }'; }
+
+generate 'for (n = 0; n < 30; n++) printf "(a + b)"' > in
+expect_equal 'thirty copies of (a + b)' 31 "$(count_terms)"
+
+generate 'print "define s = u^i v_i + T^i_i"; for (n = 0; n < 30; n++) printf "s "' > in
+expect_equal 'thirty uses of a definition with private pairs' 31 "$(count_terms)"
+
+# In the order that they're written, the first thirty of these would make 2^30 terms.
+generate '
+  for (n = 0; n < 30; n++) printf "(u^%s + v^%s)", name(n), name(n)
+  for (n = 0; n < 30; n++) printf "(x w_%s + y w_%s)", name(n), name(n)
+' > in
+expect_equal 'sixty brackets that are summed in distant pairs' 961 "$(count_terms)"
+
+generate 'for (n = 0; n < 100000; n++) printf "(x)"' > in
+expect_equal '100,000 brackets in one term' 1 "$(count_terms)"
+
+generate '
+  print "antisymmetric F_ij; define F_ij = k_i A_j - k_j A_i;"
+  for (n = 0; n < 25000; n++) printf "+ 1/3 F_ab u^a v^b - 1/6 v^c F_cd u^d "
+' > in
+expect_equal '50,000 uses' '-12500 A_i k_j u^i v^j + 12500 A_i k_j u^j v^i' \
+  "$(timeout 60 "$PROGRAM" in)"
+
+generate '
+  for (n = 100000; n > 0; n--) printf "define x%d = x%d + 1\n", n, n - 1
+  print "x100000"
+' > in
+expect_equal 'a chain of 100,000 definitions' '100000 + x0' "$(timeout 60 "$PROGRAM" in)"
+
+echo 'define x0 = x100000' >> in
+expect_equal 'a circle of them' 100001 "$(timeout 60 "$PROGRAM" in 2>&1 | grep -c itself)"
