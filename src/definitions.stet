@@ -25,12 +25,13 @@ pub fn Definitions.cover(edit self, tensor: Factor, number: Size, symmetries: Sy
 }
 
 pub fn Definitions.covering(self, tensor: Factor, symmetries: Symmetries) -> Size? {
-  if @numbers.is_empty() { return none }
   @numbers.get(shape_of(tensor, symmetries))
 }
 
 // Lists the definitions that cover a sum's own tensors.
 pub fn Definitions.used_by(self, sum: Sum, symmetries: Symmetries) -> List<Size> {
+  if @numbers.is_empty() { return [] }
+
   var used = Set<Size>()
   sum.each_tensor(tensor => {
     if @covering(tensor, symmetries) is some(number) { used.add(number) }

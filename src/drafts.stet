@@ -96,6 +96,7 @@ fn Drafts.check_symmetries(edit self, symmetries: Symmetries, edit mistakes: Lis
     if not swaps.at_one_height(draft.tensor, symmetries).is_empty() { needed.push(number) }
   }
 
+  // allow(slow-guard): it looks at each starting number once, as the search does.
   for number in @uses.postorder(needed) {
     is_ready = @uses.successors(number).all(used => @definitions.worked_out.has(used))
     if @all[number].sum is none or not is_ready { continue }
@@ -117,6 +118,8 @@ fn Drafts.check_symmetries(edit self, symmetries: Symmetries, edit mistakes: Lis
 // Works out every definition that these sums draw on. The input mustn't have any mistakes.
 pub fn Drafts.into_definitions(take self, used_in: [Sum], symmetries: Symmetries) -> Definitions {
   needed = used_in.flat_map(sum => @definitions.used_by(sum, symmetries))
+
+  // allow(slow-guard): it looks at each starting number once, as the search does.
   for number in @uses.postorder(needed.map(number => Int(number))) {
     if @definitions.worked_out.has(number) { continue }
     @definitions.worked_out[number] = @work_out(number, symmetries)

@@ -13,22 +13,23 @@ import ./terms { Factor, Index, Term }
 // the term's real tensors. `brackets` lists the sums that those stand for, term by term.
 pub type Sum { pub readonly outline: CheckedSum, pub readonly brackets: List<List<Sum>> }
 
-pub fn check(sum: [WrittenTerm], space: Space?) -> Sum {
+pub fn check(take sum: List<WrittenTerm>, space: Space?) -> Sum {
   if space is some(chosen) {
     for written in sum { check_components(written, chosen) }
   }
 
+  offsets = sum.map(written => written.offset)
   var outlines = List<Term>(), brackets = List<List<Sum>>()
-  for written in sum {
-    inner = written.brackets.map(bracket => check(bracket, space))
-    var term = copy written.term
+  for written in take sum {
+    var inner = List<Sum>(), term = written.term
+    for bracket in take written.brackets { inner.push(check(bracket, space)) }
     for bracket in inner { term.factors.push(bracket.stand_in()) }
     outlines.push(term)
     brackets.push(inner)
   }
 
   outline = checking.check(outlines) catch bad {
-    fail Mistake { offset: sum[bad.position].offset, message: describe(bad.problem) }
+    fail Mistake { offset: offsets[bad.position], message: describe(bad.problem) }
   }
 
   Sum { outline, brackets }
@@ -56,7 +57,8 @@ pub fn Sum.each_tensor(self, visit: fn(Factor)) {
 pub fn Sum.is_greek(self) -> Bool? {
   var is_greek: Bool? = none
   @each_tensor(tensor => {
-    for letter in tensor.letters() {
+    for index in tensor.indices {
+      letter = index.letter() else continue
       is_greek = is_greek != false and greek.is_letter(letter.base)
     }
   })

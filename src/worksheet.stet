@@ -26,7 +26,7 @@ pub fn Worksheet.read(text: Str, space: Space?) -> Worksheet {
   }
 
   drafts = Drafts.check(document.definitions, symmetries, space, edit mistakes)
-  for sum in document.sums {
+  for sum in take document.sums {
     checked.push(sums.check(sum, space)) catch mistake { mistakes.push(mistake) }
   }
 
