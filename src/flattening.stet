@@ -13,6 +13,9 @@ pub fn flatten(
   symmetries: Symmetries,
   is_greek: Bool = false,
 ) -> List<Term> {
+  // The answer follows the index rules, and has the free indices of what was written.
+  claim every term in result { sum.outline.admits(term.factors) }
+
   if sum.brackets.all(inner => inner.is_empty())
       and definitions.used_by(sum, symmetries).is_empty() {
     return tidying.tidy(sum.outline, symmetries, is_greek)
