@@ -40,7 +40,8 @@ None.
   draw on, even in a term that cancels. So `define a = b + 0 a` leads back to itself.
 - Of two definitions that cover the same use, the later one is reported. Every definition on a
   circle is reported, but not one that only uses the circle.
-- A definition's symmetry isn't checked while one that it draws on has a mistake.
+- A definition's symmetry isn't checked while one that it draws on has a mistake, and a circle isn't
+  reported while a definition on it has another mistake.
 - An open bracket doesn't carry a statement on to the next line, and nor does a definition's `=`.
   Only a sign does.
 - Only the first mistake that's found in a statement is reported, and a bracket is checked before

@@ -47,6 +47,21 @@ diff - err <<'END'
 stdin:1:13: this term has the free index _i, but the first term has the free index ^i
 END
 
+cat > wave.txt <<'END'
+symmetric g^{μν}; antisymmetric F_{μν}
+define F_{μν} = k_μ A_ν - k_ν A_μ
+F_{μν} (u^μ + v^μ) u^ν
+
+define F^{μν} = g^{μα} g^{νβ} F_{αβ}
+define L = -1/4 F_{μν} F^{μν}
+L
+END
+expect_exit 0 "$PROGRAM" wave.txt
+diff - out <<'END'
+A_μ k_ν u^μ v^ν - A_μ k_ν u^ν v^μ
+-1/2 A_μ A_ν g^{μν} g^{ρσ} k_ρ k_σ + 1/2 A_μ A_ν g^{μρ} g^{νσ} k_ρ k_σ
+END
+
 expect_exit 2 "$PROGRAM" missing
 expect_text err 'no such file or folder'
 
