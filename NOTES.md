@@ -1,7 +1,9 @@
 # Notes
 
 ## Open questions about the spec
-None.
+- Should the trace `δ^i_i` of the Kronecker delta become N in the tidied sum when there's a
+  `--dimension N`? The ticket doesn't name it. It has no other tensor to hand its index to, so it
+  stays, and the tidied sum is the same with or without the option. The line below it has the N.
 
 ## Rules that must always hold
 1. A sum is accepted only if no index is written twice at one height in a term, and every term has
@@ -18,6 +20,9 @@ None.
 9. An answer is what I'd get by substituting and multiplying out by hand, with fresh letters for
    every private pair. Such a pair never joins up with an index outside it, or with another use of
    the same definition.
+10. An answer doesn't depend on where a Kronecker delta stands in its term, or on which delta is
+    taken out first.
+11. Taking out a delta leaves a term's free indices, and their heights, as they were.
 
 ## Other rules that a user would notice
 - No tensor is taken for a metric, so a summed pair doesn't trade heights: `A^i B_i` and `A_i B^i`
@@ -32,6 +37,11 @@ None.
   they're refused, since only a zero tensor is both.
 - Only swaps of two indices can be declared, so the Riemann tensor's exchange of pairs and its
   cyclic identity aren't used.
+- The Kronecker delta is the declared name with one index up and one down. With both at one height
+  it's an ordinary symmetric tensor, so `δ_{12}` isn't 0, and `δ_{ij}` may be defined.
+- A ring of deltas, such as `δ^i_j δ^j_i`, comes to the trace `δ^i_i`.
+- The first name that's declared `kronecker` is the delta, and each declaration of another is
+  reported. The letters in a declaration have no say between Latin and Greek names.
 - A line ends with LF, CR LF, CR or any other of Unicode's line endings.
 - A term is checked even if its coefficient is 0, so `A^i + 0` is refused. So is `A^i + (0)`.
 - A definition's sum is "just `0`" if it's one number that's zero, such as `0` or `0.0`. `(0)` and
@@ -64,4 +74,4 @@ None.
   read in two ways.
 - Latin indices that would spell a Greek letter are printed with spaces, as in `T_{α p i}`.
 - No tensor in a sum is called `symmetric` or `antisymmetric`, in any mix of capitals, but a longer
-  name such as `symmetric'` is allowed. No tensor at all is called `define`.
+  name such as `symmetric'` is allowed. No tensor at all is called `define` or `kronecker`.
