@@ -102,6 +102,7 @@ table Line      | code: Str           | ends_in_sum: Bool {
   two_sums      | "- d; e"            | true
   semicolon     | "+ f;"              | false
   declaration   | "symmetric g_ij"    | false
+  delta         | "Kronecker δ^i_j"   | false
   declares_last | "h; symmetric g_ij" | false
   blank         | ""                  | false
   comment       | "# + k"             | false

@@ -15,7 +15,8 @@ const max_nesting = 100
 // number and its tensors, and the sums in its brackets are listed apart.
 pub data WrittenTerm { offset: Size, term: Term, brackets: List<List<WrittenTerm>> }
 
-pub data WrittenDeclaration { offset: Size, declaration: Declaration }
+// `is_delta` says that the tensor is declared to be the Kronecker delta, as well as symmetric.
+pub data WrittenDeclaration { offset: Size, declaration: Declaration, is_delta: Bool = false }
 
 // `sum` is none if the statement has a mistake in its notation.
 pub data WrittenDefinition { offset: Size, tensor: Factor, sum: List<WrittenTerm>? }
@@ -61,7 +62,10 @@ fn ends_in_sum(text: Str) -> Bool {
   (code, _) = after_last(text, '\n').cut('#')
   var statement = scan.new(after_last(code, ';'))
   tokens.skip_spaces(edit statement)
-  not statement.is_at_end() and symmetry_named(statement.eat_while(name_bytes)) is none
+  if statement.is_at_end() { return false }
+
+  word = statement.eat_while(name_bytes)
+  symmetry_named(word) is none and not is_kronecker(word)
 }
 
 fn after_last(text: Str, separator: Ascii) -> Str { text.cut_last(separator).1 else text }
@@ -114,6 +118,13 @@ fn read_statement(edit input: Scanner, edit document: Document, indent: Size, is
     input = ahead
     declaration = read_declaration(edit input, symmetry)
     document.declarations.push(WrittenDeclaration { offset, declaration })
+  } else if is_kronecker(word) {
+    input = ahead
+    declaration = read_delta(edit input) catch mistake {
+      fail Mistake { ..mistake, message: "in a kronecker declaration, {mistake.message}" }
+    }
+
+    document.declarations.push(WrittenDeclaration { offset, declaration, is_delta: true })
   } else if is_define(word) {
     input = ahead
     read_definition(edit input, edit document.definitions, offset, indent)
@@ -127,6 +138,8 @@ fn symmetry_named(word: Str) -> Symmetry? {
 }
 
 fn is_define(word: Str) -> Bool { word.bytes.equals_no_case_ascii("define") }
+
+fn is_kronecker(word: Str) -> Bool { word.bytes.equals_no_case_ascii("kronecker") }
 
 // Reads what follows the keyword, such as "v_i = g_{ij} v^j". The definition is listed even if its
 // sum can't be read, so that its uses aren't taken for ordinary tensors and blamed for that.
@@ -172,6 +185,24 @@ fn read_declaration(edit input: Scanner, symmetry: Symmetry) -> Declaration {
 
   // allow(slow-guard): it looks at each slot once, as reading them did.
   Declaration { name: factor.name, rank: labels.size, group: Group { symmetry, slots } }
+}
+
+// Reads what follows the keyword, such as "δ^i_j", and returns the symmetry that it declares.
+fn read_delta(edit input: Scanner) -> Declaration {
+  tokens.skip_spaces(edit input)
+  offset = input.offset()
+  factor = read_any_tensor(edit input)
+  labels = factor.indices.map(index => index.label)
+  if not factor.is_one_up_one_down() or not are_different_letters(labels) {
+    fail Mistake {
+      offset,
+      message: "write the tensor with two different letters, one up and one down, as in δ^i_j",
+    }
+  }
+
+  tokens.skip_spaces(edit input)
+  if not is_at_statement_end(input) { fail tokens.unexpected(input, "the end of the line") }
+  Declaration { name: factor.name, rank: 2, group: Group { symmetry: :symmetric, slots: [0, 1] } }
 }
 
 fn every_slot(labels: [Label]) -> List<Size> { List.filled_by(labels.size, slot => Size(slot)) }
@@ -306,6 +337,13 @@ fn read_any_tensor(edit input: Scanner) -> Factor {
   factor = tokens.read_factor(edit input)
   if is_define(factor.name) {
     fail Mistake { offset, message: "'{factor.name}' starts a definition, and can't name a tensor" }
+  }
+
+  if is_kronecker(factor.name) {
+    fail Mistake {
+      offset,
+      message: "'{factor.name}' starts a kronecker declaration, and can't name a tensor",
+    }
   }
 
   factor

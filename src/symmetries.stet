@@ -1,4 +1,5 @@
-// Which indices of each tensor may swap, and what a swap does to the sign.
+// What's declared of the tensors: which indices of each may swap, what a swap does to the sign, and
+// which tensor is the Kronecker delta.
 part proofs/symmetries
 
 import ./signs { Sign }
@@ -58,7 +59,7 @@ pub spec fn is_merged(after: [Group], before: [Group], added: Group) -> Bool {
   }
 }
 
-pub type Symmetries { groups: Map<(Text, Size), List<Group>> }
+pub type Symmetries { groups: Map<(Text, Size), List<Group>>, pub delta_name: Text? = none }
   claim every (_, rank), groups in @groups { are_valid(groups, rank) }
 
 pub spec fn Symmetries.declared(self, name: Text, rank: Size) -> [Group] {

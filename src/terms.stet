@@ -37,6 +37,10 @@ pub fn Index.partner(self) -> Index {
 
 pub fn Factor.letters(self) -> List<Letter> { @indices.filter_map(index => index.letter()) }
 
+pub fn Factor.is_one_up_one_down(self) -> Bool {
+  @indices.size == 2 and @indices[0].height != @indices[1].height
+}
+
 pub fn Term.indices(self) -> List<Index> { @factors.flat_map(factor => factor.indices) }
 
 // The standard order of indices: up before down, and then numbers before letters.

@@ -59,6 +59,17 @@ fn component_line(free: Values, component: [Term]) -> Text {
 }
 
 fn declare(edit symmetries: Symmetries, written: WrittenDeclaration) {
+  if written.is_delta {
+    if symmetries.delta_name is some(first) and first != written.declaration.name {
+      fail Mistake {
+        offset: written.offset,
+        message: "{first} is already the kronecker delta, and only one name can be",
+      }
+    }
+
+    symmetries.delta_name = written.declaration.name
+  }
+
   symmetries.declare(written.declaration) catch _ {
     fail Mistake {
       offset: written.offset,

@@ -1,0 +1,58 @@
+// Tests the declaration of the Kronecker delta.
+import ./helpers { answer, answers, mistakes }
+
+test "the declaration prints nothing, and makes its tensor symmetric wherever it's written" {
+  declaration = each(`kronecker δ^i_j`, `KRONECKER \delta_μ{}^{μ'} # why`, `kRoNeCkEr delta_b^a;`)
+  sums = "δ_k^i + δ^i_k\nδ_ji\n"
+  input = each("{declaration}\n{sums}", sums + declaration, "{declaration}\n{sums}{declaration}")
+  expect answers(input) == [`2 δ^i_k`, `δ_{ij}`]
+}
+
+test "any other form is a mistake that says 'kronecker'" {
+  expect mistakes("kronecker δ_\{ij}\na\n") == [
+    "1:11: in a kronecker declaration, write the tensor with two different letters, one up and one "
+      + "down, as in δ^i_j",
+  ]
+
+  wrong_indices = [`δ`, `δ^i`, `δ^ij`, `δ^i_i`, `δ^1_j`, `δ^i_2`, `δ^i_jk`, `δ^{ij}_{kl}`]
+  unreadable = ["", `2`, `^i_j`, `δ^i_`, `δ^{i_j`, `δ^ij_k`, `δx^i_j`, `(δ^i_j)`, `define^i_j`]
+  too_long = [`δ^i_j in i j`, `δ^i_j E^k_l`, `δ^i_j = 1`, `δ^i_j +`]
+  for form in wrong_indices[..] + unreadable[..] + too_long[..] {
+    found = mistakes("KRONECKER {form}\na")
+    expect found.size == 1 and found[0].starts_with("1:") and found[0].contains("kronecker")
+  }
+}
+
+test "only one name is the delta" {
+  second = "δ is already the kronecker delta, and only one name can be"
+  expect mistakes("kronecker δ^i_j\nkronecker E^i_j\na\n") == ["2:1: {second}"]
+  expect mistakes("kronecker δ^i_j\nkronecker Δ^i_j\nkronecker δ^a_b\nkronecker Δ^i_j")
+    == ["2:1: {second}", "4:1: {second}"]
+}
+
+test "the delta can't be antisymmetric too" {
+  input = each("kronecker δ^i_j\nantisymmetric δ_\{ij}\na\n", "antisymmetric δ_ij\nkronecker δ^i_j")
+
+  expect mistakes(input) == [
+    "2:1: an index of δ is now declared both symmetric and antisymmetric, which only a zero tensor "
+      + "can be",
+  ]
+
+  expect mistakes(`kronecker δ^i_j; symmetric δ_ij; antisymmetric δ^{ij}_{kl} in k l`) == []
+}
+
+test "no tensor is called 'kronecker', in any mix of capitals" {
+  word = each("kronecker", "KRONECKER", "Kronecker")
+  input = each("x +       WORD", "symmetric WORD_ij", "define    WORD = 1", "x        (WORD^i)")
+  expect mistakes(input.replace("WORD", word))
+    == ["1:11: '{word}' starts a kronecker declaration, and can't name a tensor"]
+  expect mistakes("kronecker {word}^i_j").size == 1
+
+  longer = word + each("'", "2", "s")
+  expect answer("{longer}\n  + 2 {longer}") == "3 {longer}"
+}
+
+test "either sign starts a sum below the declaration" {
+  expect answers("kronecker δ^i_j\n{each("", "  ")}+ a\nkronecker δ^i_j\n  - b") == ["a", "-b"]
+  expect mistakes("kronecker δ\n  + A_ii").map(line => line[..4]) == ["1:11", "2:5:"]
+}
