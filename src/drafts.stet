@@ -29,7 +29,7 @@ pub fn Drafts.check(
     WrittenDefinition { offset, tensor, .. } = definition
     is_repeat = definitions.covering(tensor, symmetries) is not none
     definitions.cover(tensor, number, symmetries)
-    sum = check_definition(definition, is_repeat, space) catch mistake {
+    sum = check_definition(definition, is_repeat, symmetries, space) catch mistake {
       mistakes.push(mistake)
       none
     }
@@ -50,9 +50,22 @@ pub fn Drafts.check(
 }
 
 // Returns none if the parser has already reported a mistake.
-fn check_definition(written: WrittenDefinition, is_repeat: Bool, space: Space?) -> Sum? {
+fn check_definition(
+  written: WrittenDefinition,
+  is_repeat: Bool,
+  symmetries: Symmetries,
+  space: Space?,
+) -> Sum? {
   WrittenDefinition { offset, tensor, .. } = written
   terms = try written.sum
+  if symmetries.is_delta(tensor) {
+    fail Mistake {
+      offset,
+      message: "{tensor.name} is the kronecker delta, so it can't be defined with one index up and "
+        + "one down",
+    }
+  }
+
   if is_repeat {
     fail Mistake {
       offset,

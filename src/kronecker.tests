@@ -41,6 +41,21 @@ test "the delta can't be antisymmetric too" {
   expect mistakes(`kronecker δ^i_j; symmetric δ_ij; antisymmetric δ^{ij}_{kl} in k l`) == []
 }
 
+test "no definition may cover the delta" {
+  covers = "δ is the kronecker delta, so it can't be defined with one index up and one down"
+  expect mistakes("define δ_j^i = u^i v_j\nkronecker δ^i_j\na\n") == ["1:1: {covers}"]
+
+  definition = "define δ^a_b = " + each(`0`, `δ_b^a`, `u^a`, `P^a_b; define P^i_j = δ^i_j`)
+  expect mistakes("kronecker δ^i_j\n{definition}\nδ^i_j v^j") == ["2:1: {covers}"]
+  expect mistakes("kronecker δ^i_j\ndefine δ^i_j = 0\ndefine δ_j^i = 0")
+    == ["2:1: {covers}", "3:1: {covers}"]
+}
+
+test "the delta's name may be defined with other indices, and is then held to its symmetry" {
+  expect answer(`kronecker δ^i_j; define δ_ij = u_i u_j; define δ = 2; δ δ_ab`) == `2 u_a u_b`
+  expect mistakes(`kronecker δ^i_j; define δ_ij = u_i v_j`)[0].contains("isn't symmetric")
+}
+
 test "no tensor is called 'kronecker', in any mix of capitals" {
   word = each("kronecker", "KRONECKER", "Kronecker")
   input = each("x +       WORD", "symmetric WORD_ij", "define    WORD = 1", "x        (WORD^i)")

@@ -124,6 +124,11 @@ fn all_slots(slots: [Size], groups: [Group]) -> List<Size> {
   all
 }
 
+// With both indices at one height, the delta's name is that of an ordinary tensor.
+pub fn Symmetries.is_delta(self, factor: Factor) -> Bool {
+  @delta_name is some(name) and factor.name == name and factor.is_one_up_one_down()
+}
+
 pub fn Symmetries.groups_of(self, factor: Factor) -> [Group] {
   from self
   claim result == @declared(factor.name, factor.indices.size)
