@@ -59,9 +59,7 @@ pub fn Space.spell_out(self, sum: [Term], free: Values, symmetries: Symmetries) 
     summed = forms.contractions(fixed, symmetries).map(contraction => contraction.letter)
     @each_choice(summed, values => {
       product = Term { coefficient: term.coefficient, factors: substitute(fixed, values) }
-      if tidying.standardize(product, symmetries, no_names) is some(standard) {
-        total.add(standard)
-      }
+      if tidying.simplify(product, symmetries, no_names) is some(standard) { total.add(standard) }
     })
   }
 

@@ -1,5 +1,6 @@
-// Puts a sum's terms in standard form, and combines those that match.
+// Takes the deltas out of a sum's terms, puts them in standard form, and combines those that match.
 import ./checking { CheckedSum, has_no_repeats, is_free, keeps_free_indices, written_indices }
+import ./deltas
 import ./forms { Form }
 import ./lists
 import ./ordering
@@ -11,7 +12,7 @@ import ./totals { Total, is_combined }
 spec fn standard_terms(sum: [Term], symmetries: Symmetries, names: Names) -> [Term] {
   last = sum.last() else return []
   others = standard_terms(sum[..sum.size - 1], symmetries, names)
-  if standardize(last, symmetries, names) is some(standard) { others + [standard] } else { others }
+  if simplify(last, symmetries, names) is some(standard) { others + [standard] } else { others }
 }
 
 pub fn tidy(sum: CheckedSum, symmetries: Symmetries, is_greek: Bool) -> List<Term> {
@@ -27,10 +28,20 @@ pub fn tidy(sum: CheckedSum, symmetries: Symmetries, is_greek: Bool) -> List<Ter
     invariant every added in total.added { sum.admits(added.factors) }
 
     prove names.protect(written_indices(term))
-    if standardize(term, symmetries, names) is some(standard) { total.add(standard) }
+    if simplify(term, symmetries, names) is some(standard) { total.add(standard) }
   }
 
   total.into_terms()
+}
+
+// Returns none if the term is zero, by a delta or because it equals its own negative.
+pub fn simplify(term: Term, symmetries: Symmetries, names: Names) -> Term? {
+  // This saves copying a term that has no delta.
+  if not term.factors.any(factor => symmetries.is_delta(factor)) {
+    return standardize(term, symmetries, names)
+  }
+
+  standardize(try deltas.take_out(term, symmetries), symmetries, names)
 }
 
 // `after` is `before` with its factors reordered, its summed indices renamed and declared swaps
