@@ -204,9 +204,14 @@ fn sum_text(edit rng: Rng, sum: [Summand]) -> Text {
 
 test "an answer is what substituting and multiplying out by hand gives" (seed: u64) {
   var rng = random.new(seed)
+  has_deltas = each(false, true)
+  declarations = samples.declarations_for(has_deltas)
   loop {
-    palette =
+    var palette =
       [samples.kind_named("v")] + rng.sample(samples.kinds.filter(kind => kind.name != "v"), 4)
+
+    // The first two kinds get no rules.
+    if has_deltas { palette[1] = samples.delta }
     rules = random_rules(edit rng, palette)
     free = random_free(edit rng, rng.below(4))
     sum = random_sum(edit rng, free, palette, depth: 2)
@@ -223,8 +228,8 @@ test "an answer is what substituting and multiplying out by hand gives" (seed: u
     // A use that stands for 0 leaves a term with the wrong free indices, so it's left out.
     kept = long_sum.filter(each => each.top != 0)
     long_text: Text = if kept.is_empty() { "0" } else { sum_text(edit rng, kept).trim() }
-    expect helpers.answer(samples.declarations + statements.join(";\n"))
-      == helpers.answer(samples.declarations + long_text)
+    expect helpers.answer(declarations + statements.join(";\n"))
+      == helpers.answer(declarations + long_text)
     return
   }
 }

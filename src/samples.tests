@@ -33,12 +33,29 @@ pub const declarations = """
 
   """
 
+// It's the Kronecker delta if it has one index up and one down.
+pub const delta = Kind { name: "δ", rank: 2, groups: [([0, 1], 1)] }
+
+pub fn declarations_for(has_deltas: Bool) -> Text {
+  if has_deltas { "kronecker δ^a_b\n" + declarations } else { declarations }
+}
+
+pub fn is_delta(tensor: Tensor) -> Bool {
+  tensor.name == delta.name and tensor.marks[0].is_up != tensor.marks[1].is_up
+}
+
 pub fn kind_named(name: Str) -> Kind {
+  if name == delta.name { return delta }
   kinds.first_where(kind => kind.name == name) else panic("no such tensor")
 }
 
 // What a sum's indices are drawn from.
-pub data Supply { free: List<Text>, summed: List<Text>, components: List<Int> }
+pub data Supply {
+  free: List<Text>,
+  summed: List<Text>,
+  components: List<Int>,
+  has_deltas: Bool = false,
+}
 
 // Free indices are often the letters that the program would like to use for summed ones. Some, such
 // as p and i, spell a Greek letter when they're side by side.
@@ -48,7 +65,7 @@ const latin_summed = "a b c i j k l m n p q r s t u v w x y z A B C D E F G H i'
 const greek_summed = "α β γ δ ε η θ κ λ μ ν ξ π ρ σ ς τ φ χ ψ ω Γ Ω μ' ν' ν'' α'"
 
 // Returns Latin letters, Greek ones or both.
-pub fn random_supply(edit rng: Rng, components: [Int]) -> Supply {
+pub fn random_supply(edit rng: Rng, components: [Int], has_deltas: Bool = false) -> Supply {
   (free, summed): (Text, Text) = match rng.below(3) {
     0 => (latin_free, latin_summed)
     1 => (greek_free, greek_summed)
@@ -59,6 +76,7 @@ pub fn random_supply(edit rng: Rng, components: [Int]) -> Supply {
     free: free.words().map(word => copy word),
     summed: summed.words().map(word => copy word),
     components,
+    has_deltas,
   }
 }
 
@@ -77,16 +95,18 @@ pub fn Supply.random_letters(self, edit rng: Rng, count: Size, free: [Mark]) -> 
 }
 
 // Returns a product with these free indices, and at most `max_summed` summed ones. It draws on only
-// two kinds of tensor, so that they often repeat.
+// two kinds of tensor and any deltas, so that they often repeat.
 pub fn Supply.random_product(self, edit rng: Rng, free: [Mark], max_summed: Size) -> List<Tensor> {
   var marks = copy free
   for name in @random_letters(edit rng, rng.below(max_summed + 1), free) {
     marks.extend([Mark { is_up: true, name }, Mark { is_up: false, name }])
   }
 
-  palette = rng.sample(kinds, 2)
+  var palette = rng.sample(kinds, 2)
+  if @has_deltas { palette.grow_by(4, delta) }
+
   var chosen = List<Kind>()
-  while chosen.sum(kind => kind.rank) < marks.size { chosen.push(palette[rng.below(2)]) }
+  while chosen.sum(kind => kind.rank) < marks.size { chosen.push(palette[rng.below(palette.size)]) }
   while marks.size < chosen.sum(kind => kind.rank) {
     number = @components[rng.below(@components.size)]
     marks.push(Mark { is_up: rng.chance(0.5), name: "{number}" })

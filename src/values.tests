@@ -12,6 +12,10 @@ data Summand { sixths: Int, product: List<Tensor> }
 // The numbers obey the declared symmetries, and are otherwise arbitrary. Long products of them are
 // worked out modulo 2^64, so they're odd, or such a product would always come to 0.
 fn component_value(take tensor: Tensor) -> Int {
+  if samples.is_delta(tensor) {
+    return if tensor.marks[0].name == tensor.marks[1].name { 1 } else { 0 }
+  }
+
   sign = samples.sort_marks(edit tensor)
   var hash = 0
   for byte in "{tensor}".bytes { hash = (hash * 131 + byte) % 1_000_003 }
@@ -77,8 +81,8 @@ fn random_sum(edit rng: Rng, supply: Supply, free: [Mark], max_summed: Size) -> 
   })
 }
 
-fn input_text(edit rng: Rng, sum: [Summand]) -> Text {
-  var text = copy samples.declarations
+fn sum_text(edit rng: Rng, sum: [Summand]) -> Text {
+  var text = ""
   for Summand { sixths, product } in sum {
     size = sixths.abs()
     number = if rng.chance(0.5) { "{size}/6" } else { "{size / 2}.{size % 2 * 5}/3" }
@@ -99,10 +103,11 @@ fn choices(range: [Int], count: Int) -> List<List<Text>> {
 test "an answer has the value of what was written" (seed: u64) {
   var rng = random.new(seed)
   range = samples.random_components(edit rng)
-  supply = samples.random_supply(edit rng, range)
+  supply = samples.random_supply(edit rng, range, has_deltas: each(false, true))
+  declarations = samples.declarations_for(supply.has_deltas)
   free = supply.random_free(edit rng, max_count: 4)
   sum = random_sum(edit rng, supply, free, max_summed: 4)
-  answer = helpers.answer(input_text(edit rng, sum))
+  answer = helpers.answer(declarations + sum_text(edit rng, sum))
 
   names = free.map(mark => mark.name)
   for _ in 0..2 {
@@ -112,7 +117,7 @@ test "an answer has the value of what was written" (seed: u64) {
   }
 
   // An answer is valid input, and has nothing left to tidy.
-  expect helpers.answer(samples.declarations + answer) == answer
+  expect helpers.answer(declarations + answer) == answer
 }
 
 // A larger dimension gets fewer letters, since each multiplies the work.
@@ -131,11 +136,12 @@ test "an answer and its components have the value of what was written" (seed: u6
   Scale { dimension, max_free, max_summed } = scales[rng.below(scales.size)]
   from_zero = rng.chance(0.5)
   range = List.filled_by(dimension, at => if from_zero { at } else { at + 1 })
-  supply = samples.random_supply(edit rng, range)
+  supply = samples.random_supply(edit rng, range, has_deltas: each(false, true))
+  declarations = samples.declarations_for(supply.has_deltas)
   free = supply.random_free(edit rng, max_free)
   sum = random_sum(edit rng, supply, free, max_summed)
 
-  lines = helpers.answers(input_text(edit rng, sum), Space.new(dimension, from_zero))
+  lines = helpers.answers(declarations + sum_text(edit rng, sum), Space.new(dimension, from_zero))
   tidied = read_answer(lines[0])
   names = free.map(mark => mark.name).sorted_by(name => (name.count("'"), name[..]))
   components = choices(range, names.size)
@@ -150,8 +156,9 @@ test "an answer and its components have the value of what was written" (seed: u6
     heading: Text = if names.is_empty() { "  = " } else { "  {chosen}: " }
     spelled_out = read_answer(lines[1 + component].strip_prefix(heading) else panic("no heading"))
     expect spelled_out.all(each => samples.summed_names(each.product).is_empty())
+    expect not spelled_out.any(each => each.product.any(samples.is_delta))
     expect sum_value(spelled_out, [], [], range) == expected
   }
 
-  expect helpers.answer(samples.declarations + lines[0]) == lines[0]
+  expect helpers.answer(declarations + lines[0]) == lines[0]
 }

@@ -6,6 +6,7 @@ const valid_input = """
   -1.5/2 * R^\{\\mu nu}\{}_\{μ1} g_\{ν k'} +
     x2 v_k'_(1)
   define v_\{ab} = (u_a - 2 (w_a)) y_b
+  kronecker δ^i_j; δ^i_j δ^j_1 v_i
   """
 
 expect helpers.mistakes(valid_input) == []
