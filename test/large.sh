@@ -105,3 +105,27 @@ expect_equal 'a chain of 100,000 definitions' '100000 + x0' "$(timeout 60 "$PROG
 
 echo 'define x0 = x100000' >> in
 expect_equal 'a circle of them' 100001 "$(timeout 60 "$PROGRAM" in 2>&1 | grep -c itself)"
+
+# Kronecker deltas. Each of these takes a few seconds at most.
+generate '
+  print "kronecker E^i_j"
+  for (n = 0; n < 5000; n++) printf "E^%s_%s ", name(n * 7 % 5000), name(n * 7 % 5000 + 1)
+  print "v^" name(5000)
+' > in
+expect_equal 'a chain of 5,000 deltas, out of order' 'v^a' "$(timeout 60 "$PROGRAM" in)"
+
+generate 'print "kronecker E^i_j"; for (n = 0; n < 100000; n++) printf "E^1_1 "' > in
+expect_equal '100,000 deltas with numbers in one term' 1 "$(timeout 60 "$PROGRAM" in)"
+
+generate '
+  print "kronecker E^i_j"
+  for (n = 0; n < 50000; n++) printf "+ 1/3 E^i_a E^a_b v^b - 1/6 v^c E_c^i "
+' > in
+expect_equal '100,000 terms with deltas' '25000/3 v^i' "$(timeout 60 "$PROGRAM" in)"
+
+# Unless the deltas are taken out after each one, these would make 2^30 terms.
+generate '
+  print "kronecker E^i_j; define P^i_j = E^i_j - n^i n_j"
+  for (n = 0; n < 30; n++) printf "P^%s_%s ", name(n), name(n + 1)
+' > in
+expect_equal 'a product of thirty projectors' 31 "$(count_terms)"
