@@ -1,6 +1,6 @@
 // Takes the Kronecker deltas out of a term.
 import ./symmetries { Symmetries }
-import ./terms { Factor, Index, Term }
+import ./terms { Factor }
 
 // Where an index is in a product.
 data Spot { factor: Size, slot: Size }
@@ -8,13 +8,13 @@ data Spot { factor: Size, slot: Size }
 // One of a delta's indices, and the index of another factor that it's summed with.
 data Link { delta: Spot, partner: Spot }
 
-// Returns none if a delta makes the term zero.
-pub fn take_out(take term: Term, symmetries: Symmetries) -> Term? {
-  sum_away(edit term.factors, symmetries)
-  if term.factors.any(factor => value_of(factor, symmetries) == 0) { return none }
+// Returns none if a delta makes the product zero.
+pub fn take_out(take factors: List<Factor>, symmetries: Symmetries) -> List<Factor>? {
+  sum_away(edit factors, symmetries)
+  if factors.any(factor => value_of(factor, symmetries) == 0) { return none }
 
-  term.factors.retain(factor => value_of(factor, symmetries) is none)
-  term
+  factors.retain(factor => value_of(factor, symmetries) is none)
+  factors
 }
 
 // One pass is enough, since taking a delta out doesn't link one that had no link.

@@ -57,8 +57,9 @@ pub fn Space.spell_out(self, sum: [Term], free: Values, symmetries: Symmetries) 
   for term in sum {
     fixed = substitute(term.factors, free)
     summed = forms.contractions(fixed, symmetries).map(contraction => contraction.letter)
+    var product = Term { coefficient: term.coefficient, factors: [] }
     @each_choice(summed, values => {
-      product = Term { coefficient: term.coefficient, factors: substitute(fixed, values) }
+      product.factors = substitute(fixed, values)
       if tidying.simplify(product, symmetries, no_names) is some(standard) { total.add(standard) }
     })
   }

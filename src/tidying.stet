@@ -41,7 +41,8 @@ pub fn simplify(term: Term, symmetries: Symmetries, names: Names) -> Term? {
     return standardize(term, symmetries, names)
   }
 
-  standardize(try deltas.take_out(term, symmetries), symmetries, names)
+  factors = try deltas.take_out(term.factors, symmetries)
+  standardize(Term { coefficient: term.coefficient, factors }, symmetries, names)
 }
 
 // `after` is `before` with its factors reordered, its summed indices renamed and declared swaps
