@@ -36,10 +36,27 @@ pub fn tidy(sum: CheckedSum, symmetries: Symmetries, is_greek: Bool) -> List<Ter
 
 // Returns none if the term is zero, by a delta or because it equals its own negative.
 pub fn simplify(term: Term, symmetries: Symmetries, names: Names) -> Term? {
-  // This saves copying a term that has no delta.
-  if not term.factors.any(factor => symmetries.is_delta(factor)) {
-    return standardize(term, symmetries, names)
+  claim if result is none {
+    deltas.comes_to_zero(term.factors, symmetries) or any rest: List<Factor> {
+      deltas.comes_to(rest, term.factors, symmetries) and ordering.vanishes(rest, symmetries, names)
+    }
   }
+
+  claim if result is some(standard) {
+    any rest: Term {
+      rest.coefficient == term.coefficient
+        and deltas.comes_to(rest.factors, term.factors, symmetries)
+        and is_rewriting(standard, rest, symmetries, names)
+    }
+  }
+
+  spec written = written_indices(term)
+  claim if result is some(standard) and has_no_repeats(written) and names.protect(written) {
+    keeps_free_indices(written_indices(standard), written)
+  }
+
+  // This saves copying a term that has no delta.
+  if not deltas.has_any(term.factors, symmetries) { return standardize(term, symmetries, names) }
 
   factors = try deltas.take_out(term.factors, symmetries)
   standardize(Term { coefficient: term.coefficient, factors }, symmetries, names)
