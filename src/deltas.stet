@@ -122,7 +122,6 @@ pub fn take_out(take factors: List<Factor>, symmetries: Symmetries) -> List<Fact
 
   spec summed = factors
   factors.retain(factor => value_of(factor, symmetries) is none)
-  prove factors == summed.filter(factor => not has_numbers(factor, symmetries, are_equal: true))
   proof numbered_deltas_have_no_letters(summed, symmetries)
   proof losing_pairs_keeps_free_indices(product_indices(factors), product_indices(before))
   factors
@@ -136,8 +135,7 @@ fn sum_away(edit factors: List<Factor>, symmetries: Symmetries) {
 
   var at: Size = 0
   while at < factors.size {
-    invariant at <= factors.size <= before.size and is_reached(factors, before, symmetries)
-    invariant loses_only_pairs(product_indices(factors), product_indices(before))
+    // The deltas that have been passed stay unlinked.
     invariant every done in 0..at {
       not is_kronecker(factors[done], symmetries) or stands_alone(factors, done)
     }

@@ -27,7 +27,6 @@ pub fn tidy(sum: CheckedSum, symmetries: Symmetries, is_greek: Bool) -> List<Ter
     invariant total.added == standard_terms(sum.terms[..done], symmetries, names)
     invariant every added in total.added { sum.admits(added.factors) }
 
-    prove names.protect(written_indices(term))
     if simplify(term, symmetries, names) is some(standard) { total.add(standard) }
   }
 

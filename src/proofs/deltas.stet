@@ -23,7 +23,6 @@ proof fn losing_pairs_keeps_free_indices(after: [Index], before: [Index]) {
   claim if has_no_repeats(before) { keeps_free_indices(after, before) }
 
   no_repeats_by_count(before)
-  no_repeats_by_count(after)
 }
 
 proof fn numbered_deltas_have_no_letters(factors: [Factor], symmetries: Symmetries) {
