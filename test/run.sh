@@ -62,6 +62,23 @@ A_μ k_ν u^μ v^ν - A_μ k_ν u^ν v^μ
 -1/2 A_μ A_ν g^{μν} g^{ρσ} k_ρ k_σ + 1/2 A_μ A_ν g^{μρ} g^{νσ} k_ρ k_σ
 END
 
+cat > delta.txt <<'END'
+kronecker δ^i_j
+δ^i_j v^j - v^i
+δ^i_j δ^j_k
+δ^2_j v^j + 3 δ^1_1 a + δ^1_2 b
+
+define P^i_j = δ^i_j - n^i n_j
+P^i_j v^j
+END
+expect_exit 0 "$PROGRAM" delta.txt
+diff - out <<'END'
+0
+δ^i_k
+3 a + v^2
+-n^i n_j v^j + v^i
+END
+
 expect_exit 2 "$PROGRAM" missing
 expect_text err 'no such file or folder'
 
