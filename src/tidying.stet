@@ -33,8 +33,9 @@ pub fn tidy(sum: CheckedSum, symmetries: Symmetries, is_greek: Bool) -> List<Ter
   total.into_terms()
 }
 
-// Returns none if the term is zero, by a delta or because it equals its own negative.
-pub fn simplify(term: Term, symmetries: Symmetries, names: Names) -> Term? {
+// Returns none if the term is zero, by a delta or because it equals its own negative. It's inline,
+// or spelling out many products that vanish takes a tenth longer.
+pub inline fn simplify(term: Term, symmetries: Symmetries, names: Names) -> Term? {
   claim if result is none {
     deltas.comes_to_zero(term.factors, symmetries) or any rest: List<Factor> {
       deltas.comes_to(rest, term.factors, symmetries) and ordering.vanishes(rest, symmetries, names)
