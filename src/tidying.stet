@@ -59,6 +59,12 @@ pub inline fn simplify(term: Term, symmetries: Symmetries, names: Names) -> Term
   if not deltas.has_any(term.factors, symmetries) { return standardize(term, symmetries, names) }
 
   factors = try deltas.take_out(term.factors, symmetries)
+
+  // What's left has the same free indices, so the same names protect them.
+  prove if has_no_repeats(written) and names.protect(written) {
+    names.protect(checking.product_indices(factors))
+  }
+
   standardize(Term { coefficient: term.coefficient, factors }, symmetries, names)
 }
 
