@@ -51,3 +51,47 @@ contrived input. The likeliest to hurt come first.
    `T^{ai}_j`, in rings of 2, 2, 2, 2, 2, 3, 3, 3, 4, 4, 5 and 6, with every first index summed with
    one symmetric tensor, take 81 s. A chain of 60 projectors with a delta after each takes 0.4 s in
    order, but I stopped it after 20 s when the pairs were shuffled.
+
+## 2027-01-07, second review, of e177c80
+
+No bug found.
+
+### What I tried
+- 4,000 definitions with mixed heights and partial symmetries, of which 1,145 had to be refused.
+  Each verdict agreed with swapping the indices by hand. Six uses of each accepted one, with swaps,
+  components and summed pairs, cancelled against the substituted sum.
+- 428 products shaped like regular graphs (Petersen, Paley, Shrikhande and others), where every
+  factor ties. Five shuffles of each had one answer, which was 0 just when a search of my own found
+  a symmetry that flips the sign.
+- 3,000 inputs with 6,886 mistakes planted among good statements, with Greek text, indents and three
+  kinds of line ending. Each mistake was reported once, at its line and column.
+- A worksheet cut short at every byte, links, a link to itself, pipes as FILE, closed input and
+  output, output appended to the input, and other ways to spell the options.
+- About 100 inputs by hand, many as a student might paste them, and the time and memory of one
+  product written in different ways.
+
+### For the owner to decide
+These add to the seven above. I don't count them as bugs: the first three follow rules that
+README.md gives, and the last two need larger input than a student is likely to type.
+
+1. **A determinant is slow to spell out.** This is the N^k gap above, but on a textbook line. With
+   `antisymmetric ε_{abcde}` and `--dimension 5`, `ε_{abcde} ε^{ijklm} A^a_i A^b_j A^c_k A^d_l A^e_m`
+   takes 66 s for 120 terms. I stopped the 6 by 6 one after three minutes, and at that rate it needs
+   about four hours. `ε_{abcde} A^a_1 A^b_2 A^c_3 A^d_4 A^e_5` takes 0.03 s.
+2. **More input is read as another expression, with no warning.**
+   - Greek names with no space between them become Latin indices. `F_{murho}` has five, so
+     `F_{murho} + F_{rhomu}` isn't 0 for an antisymmetric F. `g_{munu}` is refused only because it
+     repeats u.
+   - The covariant derivative `A_i;j` is two sums, and prints `A_i` and `j`.
+   - With `--dimension 12`, `v^12` has the two components 1 and 2.
+3. **A `-` line that looks indented can still start a new sum,** since a tab counts as one space. If
+   `define p^i = m v^i` is indented by four spaces, and `- q A^i` below it by two tabs, `p` loses a
+   term and the program exits with 0.
+4. **With a metric, the order of the factors decides the time.** Take `symmetric g_{ij}`,
+   `define p^i = u^i + v^i`, and sixteen copies of `g_{ab} p^a p^b`, each with its own letters. With
+   each pair of p's side by side, it takes 0.5 s and 13 MB. With all the first p's before all the
+   second ones, the same 153 terms take 99 s and 2.6 GB. README.md doesn't warn of this.
+5. **Terms that do combine can fill memory too,** though README.md warns only of those that don't.
+   Define D as the generalized delta of six indices (720 terms). Summing it with itself takes 1.5 GB
+   for an answer of six terms. With seven indices, I stopped it at 6 GB, after 4 s. If f is ten
+   copies of `(1+x+y+z+t)`, `f f` takes 2.4 GB, but the twenty brackets written out take 140 MB.
