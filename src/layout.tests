@@ -6,6 +6,9 @@ import ./samples
 const needs_indent =
   "to continue the sum above, indent this line further than that sum's first line"
 
+const needs_indent_or_blank = "to continue the definition above, indent this line further than its "
+  + "first line, or put a blank line above to start a new sum"
+
 test "an indented line that starts with a sign continues the sum above" {
   expect answer("A^i_j v^j\n  + w^i\n  - A^i_k v^k\n") == "w^i"
 
@@ -29,6 +32,18 @@ test "without more indentation, a minus starts a new sum and a plus is a mistake
   expect answers(each("a\n- b", "  a\n\t\t- b", "  a\n- b")) == ["a", "-b"]
   expect mistakes("a\n+ b\n") == ["2:1: {needs_indent}"]
   expect mistakes(" a\n # why\n\t+ b") == ["3:2: {needs_indent}"]
+}
+
+test "directly below a definition, a minus without more indentation is a mistake" {
+  expect mistakes("define p^i = m v^i\n- q A^i\np^i\n") == ["2:1: {needs_indent_or_blank}"]
+  expect mistakes("    define p^i = m v^i\n# the field\n\t\t- q A^i\n    p^i\n")
+    == ["3:3: {needs_indent_or_blank}"]
+}
+
+test "a minus starts a new sum once something stands between it and a definition" {
+  input = "define p^i = m v^i\n  - q A^i\n\n-p^i\n- 2 p^i\ndefine a = b;\n- a\n"
+    + "define c = d; c\n- c\ndefine e = h\nsymmetric g_ij\n- e\n"
+  expect answers(input) == ["A^i q - m v^i", "2 A^i q - 2 m v^i", "-b", "d", "-d", "-h"]
 }
 
 test "either sign starts a sum at the top, or after a blank line, a semicolon or a declaration" {
