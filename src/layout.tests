@@ -110,38 +110,51 @@ test "a list of answers reads back as the same sums" (seed: u64) {
   expect answers(samples.declarations + printed.join("\n")) == printed
 }
 
-table Line      | code: Str           | ends_in_sum: Bool {
-  unsigned      | "a"                 | true
-  plus          | "+ b"               | true
-  minus         | "- c"               | true
-  two_sums      | "- d; e"            | true
-  semicolon     | "+ f;"              | false
-  declaration   | "symmetric g_ij"    | false
-  delta         | "Kronecker δ^i_j"   | false
-  declares_last | "h; symmetric g_ij" | false
-  blank         | ""                  | false
-  comment       | "# + k"             | false
+type Ending = nothing_open | in_sum | in_definition
+
+// Each line's NAME becomes a name of its own.
+table Line      | code: Str              | ending: Ending {
+  unsigned      | "a"                    | :in_sum
+  plus          | "+ b"                  | :in_sum
+  minus         | "- c"                  | :in_sum
+  two_sums      | "- d; e"               | :in_sum
+  semicolon     | "+ f;"                 | :nothing_open
+  declaration   | "symmetric g_ij"       | :nothing_open
+  delta         | "Kronecker δ^i_j"      | :nothing_open
+  declares_last | "h; symmetric g_ij"    | :nothing_open
+  definition    | "define NAME = m"      | :in_definition
+  defines_last  | "- n; DEFINE NAME = q" | :in_definition
+  defines_first | "define NAME = r; s"   | :in_sum
+  blank         | ""                     | :nothing_open
+  comment       | "# + k; l"             | :nothing_open
 }
 
 type Indent = Int where 0 <= it <= 3
 
-// The model puts the whole input on one line, with a semicolon wherever a statement starts.
+// The model puts the whole input on one line, with a semicolon wherever a statement starts. Each
+// name is then used, so that a term that a definition has lost or gained shows in the answers.
 test "lines are joined just as a plain model joins them" (lines: List<(Indent, Line)>) {
-  var input = "", one_line = "", sum_indent: Int? = none
+  var input = "", one_line = "", all_names = "", above = Ending.nothing_open, first_indent = 0
   for at, (indent, line) in lines {
-    input.add("{" ".repeat(indent)}{line.code}\n")
+    code = line.code.replace("NAME", "p{at}")
+    input.add("{" ".repeat(indent)}{code}\n")
     if line == :comment { continue }
 
-    has_sign = line.code.starts_with("+") or line.code.starts_with("-")
-    continues = has_sign and sum_indent is some(above) and indent > above
-    if not continues and line.code.starts_with("+") and sum_indent is not none {
+    (is_plus, is_minus) = (code.starts_with("+"), code.starts_with("-"))
+    continues = (is_plus or is_minus) and above != :nothing_open and indent > first_indent
+    if not continues and is_plus and above != :nothing_open {
       expect mistakes(input) == ["{at + 1}:{indent + 1}: {needs_indent}"]
       return
     }
 
-    one_line.add(if continues { " {line.code}" } else { "; {line.code}" })
-    if not continues or line.code.contains(";") { sum_indent = indent }
-    if not line.ends_in_sum { sum_indent = none }
-    expect answers(input) == answers(one_line)
+    if not continues and is_minus and above == :in_definition {
+      expect mistakes(input) == ["{at + 1}:{indent + 1}: {needs_indent_or_blank}"]
+      return
+    }
+
+    one_line.add(if continues { " {code}" } else { "; {code}" })
+    if not continues or code.contains(";") { (above, first_indent) = (line.ending, indent) }
+    all_names.add("; p{at}")
+    expect answers(input + all_names) == answers(one_line + all_names)
   }
 }
