@@ -23,6 +23,7 @@
 10. An answer doesn't depend on where a Kronecker delta stands in its term, or on which delta is
     taken out first.
 11. Taking out a delta leaves a term's free indices, and their heights, as they were.
+12. A line that starts with a sign, directly below a definition, is part of it or is refused.
 
 ## Other rules that a user would notice
 - No tensor is taken for a metric, so a summed pair doesn't trade heights: `A^i B_i` and `A_i B^i`
@@ -59,8 +60,9 @@
   indented lines that start with a sign and continue its sum. The next line is read as a new
   statement, even below a line that ends with a sign, and the lines after it are then measured
   against its indent.
-- A `+` line that isn't indented enough is a statement of its own, so each one is reported, and the
-  sum above it is still checked.
+- A sign line that's refused for its indent is a sum of its own, and the statement above it is still
+  checked. So each such `+` line is reported, but only the first of several `-` lines below a
+  definition.
 - Summed indices are renamed i, j, k and so on, or μ, ν, ρ and so on if every letter in the sum is
   Greek. Free letters are skipped, and primes are added when the letters run out.
 - The letters in a sum's brackets count as its own. If it has none, the names are Greek if every

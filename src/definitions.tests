@@ -84,7 +84,7 @@ test "'define' may have any capitals, and names no tensor" {
 
 test "a definition goes on over lines as a sum does" {
   expect answer(each("define x = -a +\nb", " define x =\n  - a\n# why\n  + b") + "\nx") == "-a + b"
-  expect answers("define x = a\n- x") == ["-a"]
-  expect mistakes("define x = a\n+ b")[0].contains("indent")
+  expect answers("define x = a\n\n- x") == ["-a"]
+  expect mistakes("define x = a\n{each("+", "-")} b")[0].contains("indent")
   expect mistakes("define x =\n  a") == ["1:11: expected a sum, but found the end of the line"]
 }

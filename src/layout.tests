@@ -40,6 +40,15 @@ test "directly below a definition, a minus without more indentation is a mistake
     == ["3:3: {needs_indent_or_blank}"]
 }
 
+test "a minus is a mistake below a definition of several lines, or one that has a mistake" {
+  definition = each("define p = a +\n\nb", "define p = a # b; c\n  - d", "define p = (a\n  - b)")
+  expect mistakes("{definition}\n- e").map(line => line.cut(' ').1) == [needs_indent_or_blank]
+
+  found = mistakes(each("define p = 1/0\n  + a", "1/0\n  + a; define p = b") + "\n- c\n- d")
+  expect found.size == 2 and found[1] == "3:1: {needs_indent_or_blank}"
+  expect mistakes("define p = 1/0; a\n- b").size == 1
+}
+
 test "a minus starts a new sum once something stands between it and a definition" {
   input = "define p^i = m v^i\n  - q A^i\n\n-p^i\n- 2 p^i\ndefine a = b;\n- a\n"
     + "define c = d; c\n- c\ndefine e = h\nsymmetric g_ij\n- e\n"

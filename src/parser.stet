@@ -28,10 +28,13 @@ pub data Document {
   mistakes: List<Mistake> = [],
 }
 
+// What a line that starts with a sign is directly below, and so could be meant to continue.
+type Above = nothing | sum | definition
+
 // After a mistake, this goes on further down, so that one run can report them all.
 pub fn parse(text: Str) -> Document {
   var input = scan.new(text), document = Document {}
-  var start: Size = 0, indent = indent_of(text), is_below_sum = false
+  var start: Size = 0, indent = indent_of(text), above = Above.nothing
   loop {
     skip_blank_lines(edit input)
     if input.is_at_end() { return document }
@@ -40,13 +43,20 @@ pub fn parse(text: Str) -> Document {
     // This looks back only to the last statement, since one line may have very many.
     if input.text_since(start).cut_last('\n') is (_, some(line)) { indent = indent_of(line) }
     start = input.offset()
-    read_statement(edit input, edit document, indent, is_below_sum) catch mistake {
+    read_statement(edit input, edit document, indent, above) catch mistake {
       document.mistakes.push(mistake)
       skip_after_mistake(edit input, start, indent)
     }
 
-    is_below_sum = indent_of_sign_below(input) is not none and ends_in_sum(input.text_since(start))
+    above = above_next_line(input, start)
   }
+}
+
+// The input is at the end of what was read or skipped since `start`.
+fn above_next_line(input: Scanner, start: Size) -> Above {
+  text = input.text_since(start)
+  if indent_of_sign_below(input) is none or not ends_in_sum(text) { return :nothing }
+  if ends_in_definition(text) { :definition } else { :sum }
 }
 
 // Skips the rest of the line, and the lines that continue a sum on it.
@@ -59,14 +69,25 @@ fn skip_after_mistake(edit input: Scanner, start: Size, indent: Size) {
 
 // Returns false if the last line ends with a semicolon or a declaration. It may have mistakes.
 fn ends_in_sum(text: Str) -> Bool {
-  (code, _) = after_last(text, '\n').cut('#')
-  var statement = scan.new(after_last(code, ';'))
-  tokens.skip_spaces(edit statement)
-  if statement.is_at_end() { return false }
-
-  word = statement.eat_while(name_bytes)
+  word = last_opening_word(after_last(text, '\n')) else return false
   symmetry_named(word) is none and not is_kronecker(word)
 }
+
+// The last statement starts on the last line that has a semicolon, or else on the first line.
+fn ends_in_definition(text: Str) -> Bool {
+  lines = text.lines()
+  start = lines.find_last_where(line => without_comment(line).has(';')) else 0
+  last_opening_word(lines[start]) is some(word) and is_define(word)
+}
+
+// Returns the word that starts the line's last statement, or none if that statement is empty.
+fn last_opening_word(line: Str) -> Str? {
+  var statement = scan.new(after_last(without_comment(line), ';'))
+  tokens.skip_spaces(edit statement)
+  if statement.is_at_end() { none } else { statement.eat_while(name_bytes) }
+}
+
+fn without_comment(line: Str) -> Str { line.cut('#').0 }
 
 fn after_last(text: Str, separator: Ascii) -> Str { text.cut_last(separator).1 else text }
 
@@ -101,14 +122,21 @@ fn skip_blank_lines(edit input: Scanner) {
 fn is_at_statement_end(input: Scanner) -> Bool { input.peek() is none | some('\n' | ';') }
 
 // `indent` is that of the line on which the statement starts.
-fn read_statement(edit input: Scanner, edit document: Document, indent: Size, is_below_sum: Bool) {
+fn read_statement(edit input: Scanner, edit document: Document, indent: Size, above: Above) {
   offset = input.offset()
-
-  // A minus does start a new sum here, so that a list of answers reads back.
-  if is_below_sum and input.peek() == '+' {
+  if above != :nothing and input.peek() == '+' {
     fail Mistake {
       offset,
       message: "to continue the sum above, indent this line further than that sum's first line",
+    }
+  }
+
+  // Below an ordinary sum, a minus does start a new one, so that a list of answers reads back.
+  if above == :definition and input.peek() == '-' {
+    fail Mistake {
+      offset,
+      message: "to continue the definition above, indent this line further than its first line, or "
+        + "put a blank line above to start a new sum",
     }
   }
 
