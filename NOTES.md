@@ -24,6 +24,8 @@
     taken out first.
 11. Taking out a delta leaves a term's free indices, and their heights, as they were.
 12. A line that starts with a sign, directly below a definition, is part of it or is refused.
+13. Among indices, a run of Latin letters that consists wholly of Greek names is never read as Latin
+    indices. One name is its letter, and several are refused.
 
 ## Other rules that a user would notice
 - No tensor is taken for a metric, so a summed pair doesn't trade heights: `A^i B_i` and `A_i B^i`
@@ -74,6 +76,7 @@
   used, and a sum that tidies to 0 has no component lines.
 - `1e3`, `A^iB`, `Δx` and a declaration that ends with `in ab cd` are refused, since each could be
   read in two ways.
-- Latin indices that would spell a Greek letter are printed with spaces, as in `T_{α p i}`.
+- Latin indices that would spell one or more Greek names are printed with spaces, along with their
+  neighbors at that height, as in `T_{α p i}`.
 - No tensor in a sum is called `symmetric` or `antisymmetric`, in any mix of capitals, but a longer
   name such as `symmetric'` is allowed. No tensor at all is called `define` or `kronecker`.

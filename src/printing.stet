@@ -42,7 +42,7 @@ fn run_text(run: [Index]) -> Text {
   labels = run.map(index => label_text(index.label))
   if labels is [only] { return only }
 
-  // Without a space, the indices p and i would be read back as π.
+  // Without spaces, the indices p i would be read back as π, and p i x i would be refused.
   joined = labels.join("")
   if spells_greek(joined) { "\{{labels.join(" ")}}" } else { "\{{joined}}" }
 }
@@ -50,7 +50,7 @@ fn run_text(run: [Index]) -> Text {
 // The parser ends a word at anything but a Latin letter, so "αpi" has the word "pi".
 fn spells_greek(text: Str) -> Bool {
   words = text.bytes.split_where(byte => not byte.is_letter())
-  words.any(word => word.utf8() is some(name) and greek.letter_named(name) is not none)
+  words.any(word => greek.count_names(word) > 0)
 }
 
 pub fn index_text(index: Index) -> Text { "{index.height.mark}{label_text(index.label)}" }

@@ -165,6 +165,7 @@ fn read_labels(edit input: Scanner) -> List<Label> {
   var labels = List<Label>()
   while labels.is_empty() or (is_at_label(input) and not is_at_bracket(input)) {
     if is_at_letter(input) {
+      refuse_joined_names(input)
       var letters = read_letters(edit input).char_list().map(base => Letter { base })
       letters[letters.size - 1].primes = input.eat_while("'").size
       for letter in letters { labels.push(:letter(letter)) }
@@ -174,6 +175,18 @@ fn read_labels(edit input: Scanner) -> List<Label> {
   }
 
   labels
+}
+
+// Without this test, murho would be read as five Latin indices.
+fn refuse_joined_names(input: Scanner) {
+  var ahead = copy input
+  _ = ahead.eat("\\")
+  word = ahead.eat_while(latin_letters)
+  if greek.count_names(word) < 2 { return }
+  fail Mistake {
+    offset: input.offset(),
+    message: "'{word}' runs the names of Greek letters together, so put spaces between the names",
+  }
 }
 
 // Reads one digit, or a longer number in parentheses.
