@@ -129,3 +129,19 @@ generate '
   for (n = 0; n < 30; n++) printf "P^%s_%s ", name(n), name(n + 1)
 ' > in
 expect_equal 'a product of thirty projectors' 31 "$(count_terms)"
+
+# Short answers that are spelled out from very many choices of numbers.
+spell_out() { timeout "$2" "$PROGRAM" --dimension "$1" in | tail -n 1; }
+count_spelled() { spell_out "$@" | awk '{ print gsub(/ [-+] /, "") + 1 }'; }
+
+echo 'antisymmetric ε_{abcde}; ε_{abcde} ε^{ijklm} A^a_i A^b_j A^c_k A^d_l A^e_m' > in
+expect_equal 'a 5 by 5 determinant' 120 "$(count_spelled 5 10)"
+
+echo 'antisymmetric ε_{abcdef}; ε_{abcdef} ε^{ijklmn} A^a_i A^b_j A^c_k A^d_l A^e_m A^f_n' > in
+expect_equal 'a 6 by 6 determinant' 720 "$(count_spelled 6 60)"
+
+echo 'kronecker δ^i_j; δ^a_a δ^b_b δ^c_c δ^d_d δ^e_e δ^f_f δ^g_g δ^h_h' > in
+expect_equal 'eight traces' '  = 100000000' "$(spell_out 10 10)"
+
+generate 'for (n = 0; n < 14; n++) printf "(u^i u_i)"' > in
+expect_equal 'fourteen copies of (u^i u_i)' 120 "$(count_spelled 3 10)"
