@@ -1,0 +1,78 @@
+// Draws products that have a short answer and a vast number of ways to reach it. The program has to
+// find the right answer within the steps that a test is allowed.
+import random { Rng }
+import ./expansion { Space }
+import ./helpers { answer, answers }
+import ./samples
+
+fn letter(number: Size) -> Text { "q" + "'".repeat(number) }
+
+// Returns the one component of a sum that has no free indices.
+fn spelled_out(input: Str, dimension: Int) -> Text {
+  lines = answers(input, Space.new(dimension, from_zero: false))
+  lines[lines.size - 1].trim_prefix("  = ")
+}
+
+test "parts that share no letter are spelled out as the product of their answers" (seed: u64) {
+  var rng = random.new(seed)
+  declarations = samples.declarations_for(has_deltas: true)
+  supply = samples.random_supply(edit rng, [1, 2], has_deltas: rng.chance(0.5))
+  var parts = List<Text>()
+  for _ in 0..2 {
+    parts.push("1" + samples.product_text(edit rng, supply.random_product(edit rng, [], 2)))
+  }
+
+  parts.grow_by(rng.between(0, 8), `u^i u_i`)
+  parts.grow_by(rng.between(20, 30), `δ^i_i`)
+  rng.shuffle(edit parts)
+
+  written = parts.map(part => "({part})").join("")
+  part_by_part = parts.map(part => "({spelled_out(declarations + part, 2)})").join("")
+  expect spelled_out(declarations + written, 2) == answer(declarations + part_by_part)
+}
+
+// An antisymmetric tensor with a number in all but a few slots. Its letters can only take the
+// numbers that are missing, and the model writes out each order of those.
+data Epsilon { slots: List<Text>, letters: List<Text>, missing: List<Text> }
+
+fn random_epsilon(edit rng: Rng, dimension: Int, take letters: List<Text>) -> Epsilon {
+  var slots = List.filled_by(dimension, at => "{at + 1}")
+  rng.shuffle(edit slots)
+  missing = slots.split_off(dimension - letters.size)
+  slots.extend(letters)
+  rng.shuffle(edit slots)
+  Epsilon { slots, letters, missing }
+}
+
+fn orders(items: [Text]) -> List<List<Text>> {
+  if items.is_empty() { return [[]] }
+  items.flat_map(last => orders(items.filter(item => item != last)).map(rest => rest + [last]))
+}
+
+// Puts a number in for each letter, which is a word of the text.
+fn with_numbers(text: Str, letters: [Text], numbers: [Text]) -> Text {
+  text.words()
+    .map(word => if letters.find(word) is some(at) { numbers[at] } else { copy word })
+    .join(" ")
+}
+
+test "a term with antisymmetric tensors is the sum of its choices that aren't zero" (seed: u64) {
+  var rng = random.new(seed)
+  dimension = rng.between(7, 9)
+  var letters = List.filled_by(9, at => letter(Size(at))), epsilons = List<Epsilon>()
+  var term = "T^\{ {rng.sample(letters, letters.size).join(" ")} }"
+  while not letters.is_empty() {
+    own = letters.split_off(max(letters.size - rng.between(1, 3), 0))
+    epsilons.push(random_epsilon(edit rng, dimension, own))
+  }
+
+  for epsilon in epsilons { term.add(" e_\{ {epsilon.slots.join(" ")} }") }
+
+  var by_hand: List<Text> = [term]
+  for Epsilon { letters: own, missing, .. } in epsilons {
+    by_hand = by_hand.flat_map(text => orders(missing).map(each => with_numbers(text, own, each)))
+  }
+
+  declaration = "antisymmetric e_{"abcdefghi"[..dimension]}\n"
+  expect spelled_out(declaration + term, dimension) == answer(declaration + by_hand.join(" + "))
+}
