@@ -2,6 +2,7 @@
 import ./checking
 import ./forms
 import ./renaming { Names }
+import ./rivals { Rivals }
 import ./symmetries { Symmetries }
 import ./terms { Component, Factor, Letter, Term }
 import ./tidying
@@ -52,19 +53,33 @@ pub fn Space.each_choice<E>(self, letters: [Letter], visit: fn(Values) fails E) 
 
 // Returns one component of a sum, given a value for each of its free indices.
 pub fn Space.spell_out(self, sum: [Term], free: Values, symmetries: Symmetries) -> List<Term> {
-  no_names = Names { free: Set(), is_greek: false }
   var total = Total.new()
   for term in sum {
-    fixed = substitute(term.factors, free)
-    summed = forms.contractions(fixed, symmetries).map(contraction => contraction.letter)
-    var product = Term { coefficient: term.coefficient, factors: [] }
-    @each_choice(summed, values => {
-      product.factors = substitute(fixed, values)
-      if tidying.simplify(product, symmetries, no_names) is some(standard) { total.add(standard) }
-    })
+    fixed = Term { coefficient: term.coefficient, factors: substitute(term.factors, free) }
+    @add_choices(edit total, fixed, symmetries)
   }
 
   total.into_terms()
+}
+
+// Adds a product for each choice of numbers for the term's letters, which are all summed.
+fn Space.add_choices(self, edit total: Total, term: Term, symmetries: Symmetries) {
+  rivals = Rivals.among(term.factors, symmetries)
+  summed = forms.contractions(term.factors, symmetries).map(contraction => contraction.letter)
+  others = summed.filter(letter => not rivals.has(letter))
+  var product = Term { coefficient: term.coefficient, factors: [] }
+  rivals.each_choice(self, rival_values => {
+    @each_choice(others, values => {
+      product.factors = substitute(substitute(term.factors, rival_values), values)
+      add_tidied(edit total, product, symmetries)
+    })
+  })
+}
+
+// The product has no letters.
+fn add_tidied(edit total: Total, product: Term, symmetries: Symmetries) {
+  no_names = Names { free: Set(), is_greek: false }
+  if tidying.simplify(product, symmetries, no_names) is some(standard) { total.add(standard) }
 }
 
 fn substitute(take factors: List<Factor>, values: Values) -> List<Factor> {

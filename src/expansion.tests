@@ -23,6 +23,22 @@ test "a term can vanish in just some dimensions" {
   expect answers(`antisymmetric e_ijk; e_ijk u^i v^j w^k`, plane)[1] == `  = 0`
 }
 
+test "an antisymmetric tensor with more indices than there are numbers is zero at once" {
+  input = `antisymmetric e_abcdefghijklmnop; e_abcdefghijklmnop T^abcdefghijklmnop`
+  expect answers(input, Space.new(15, false))[1] == `  = 0`
+}
+
+test "antisymmetric indices at different heights can have the same number" {
+  expect answers(`antisymmetric F_ij; F^i_j A^j_i`, Space.new(1, false))[1] == `  = A^1_1 F^1_1`
+}
+
+test "a determinant has a term for each permutation" {
+  input = `antisymmetric ε_abc; 1/6 ε_abc ε^ijk A^a_i A^b_j A^c_k`
+  expect answers(input, Space.new(3, false))[1].replace(` ε^{123} ε_{123}`, "")
+    == "  = A^1_1 A^2_2 A^3_3 - A^1_1 A^2_3 A^3_2 - A^1_2 A^2_1 A^3_3 + A^1_2 A^2_3 A^3_1"
+      + " + A^1_3 A^2_1 A^3_2 - A^1_3 A^2_2 A^3_1"
+}
+
 test "a term with no summed index is counted once, and a sum that cancels isn't spelled out" {
   expect answers(`A^i_i + 3; v^i - v^i`, plane) == [`3 + A^i_i`, `  = 3 + A^1_1 + A^2_2`, `0`]
 }
