@@ -1,9 +1,7 @@
 # Notes
 
 ## Open questions about the spec
-- Should the trace `δ^i_i` of the Kronecker delta become N in the tidied sum when there's a
-  `--dimension N`? The ticket doesn't name it. It has no other tensor to hand its index to, so it
-  stays, and the tidied sum is the same with or without the option. The line below it has the N.
+None.
 
 ## Rules that must always hold
 1. A sum is accepted only if no index is written twice at one height in a term, and every term has
@@ -42,6 +40,8 @@
   cyclic identity aren't used.
 - The Kronecker delta is the declared name with one index up and one down. With both at one height
   it's an ordinary symmetric tensor, so `δ_{12}` isn't 0, and `δ_{ij}` may be defined.
+- The trace `δ^i_i` stays in the tidied line, with or without `--dimension N`, and the lines below
+  it have N.
 - A ring of deltas, such as `δ^i_j δ^j_i`, comes to the trace `δ^i_i`.
 - The first name that's declared `kronecker` is the delta, and each declaration of another is
   reported. The letters in a declaration have no say between Latin and Greek names.

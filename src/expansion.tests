@@ -39,6 +39,28 @@ test "a determinant has a term for each permutation" {
       + " + A^1_3 A^2_1 A^3_2 - A^1_3 A^2_2 A^3_1"
 }
 
+test "the trace of the delta stays in the tidied line, and is the dimension below it" {
+  input = `kronecker δ^i_j; δ^a_a δ^b_b δ^c_c δ^d_d δ^e_e δ^f_f δ^g_g δ^h_h; δ^i_i - 10`
+  tidied: List<Text> = [`δ^i_i δ^j_j δ^k_k δ^l_l δ^m_m δ^n_n δ^p_p δ^q_q`, `-10 + δ^i_i`]
+  expect answers(input) == tidied
+  expect answers(input, Space.new(10, false)) == [tidied[0], `  = 100000000`, tidied[1], `  = 0`]
+}
+
+test "the parts of a term keep its sign, its coefficient and its free indices" {
+  input = `kronecker δ^i_j; antisymmetric F_ij; 1/32 x F_ij A^a_a ` + `(δ^a_a)`.repeat(4)
+  expect answers(input, plane)[1..] == [
+    `  i=1 j=1: 0`,
+    `  i=1 j=2: 1/2 A^1_1 F_{12} x + 1/2 A^2_2 F_{12} x`,
+    `  i=2 j=1: -1/2 A^1_1 F_{12} x - 1/2 A^2_2 F_{12} x`,
+    `  i=2 j=2: 0`,
+  ]
+}
+
+test "a small part that's zero spares the others" {
+  chain = List.filled_by(40, at => "M^i{"'".repeat(at)}_i{"'".repeat((at + 1) % 40)}").join(" ")
+  expect answers("antisymmetric e_ijk; {chain} e_abc u^a v^b w^c", plane)[1] == `  = 0`
+}
+
 test "a term with no summed index is counted once, and a sum that cancels isn't spelled out" {
   expect answers(`A^i_i + 3; v^i - v^i`, plane) == [`3 + A^i_i`, `  = 3 + A^1_1 + A^2_2`, `0`]
 }

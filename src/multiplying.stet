@@ -255,7 +255,7 @@ fn distribute(take left: List<Term>, right: [Term]) -> List<Term> {
   products
 }
 
-fn multiply_term(edit term: Term, other: Term) {
+pub fn multiply_term(edit term: Term, other: Term) {
   claim is_product(term, old term, other)
 
   term.coefficient = term.coefficient.times(other.coefficient)

@@ -56,6 +56,11 @@ pub fn standard_order(factors: [Factor], symmetries: Symmetries, names: Names) -
   claim if result is some(ordered) { is_permutation(ordered, factors) }
   claim if result is none { vanishes(factors, symmetries, names) }
 
+  // With nothing summed, each factor is a piece of its own, and there's nothing to search for.
+  if factors.all(factor => is_settled(factor, names)) {
+    return factors.sorted_by(factor => sorted_order(factor, symmetries))
+  }
+
   var pieces = List<(List<FactorOrder>, List<Factor>)>()
   unordered = split_into_pieces(factors, symmetries)
   for done, joined in unordered {
@@ -83,7 +88,17 @@ pub fn standard_order(factors: [Factor], symmetries: Symmetries, names: Names) -
   pieces.flat_map(piece => piece.1).sorted_by(factor => factor.name[..])
 }
 
-fn split_into_pieces(factors: [Factor], symmetries: Symmetries) -> List<List<Factor>> {
+fn is_settled(factor: Factor, names: Names) -> Bool {
+  factor.indices.all(index => index.letter() is not some(letter) or names.free.has(letter))
+}
+
+fn sorted_order(take factor: Factor, symmetries: Symmetries) -> FactorOrder {
+  _ = symmetries.sort_indices(edit factor)
+  factor.order()
+}
+
+// Groups the factors that are joined by summed indices.
+pub fn split_into_pieces(factors: [Factor], symmetries: Symmetries) -> List<List<Factor>> {
   claim is_permutation(result.flat_map(piece => piece), factors)
 
   var joined = UnionFind.new(), pieces = Map<Size, List<Factor>>()

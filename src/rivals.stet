@@ -36,7 +36,7 @@ pub fn Rivals.has(self, letter: Letter) -> Bool { @sets_of.has(letter) }
 // Visits every way to give the letters numbers in which none has the number of a rival.
 pub fn Rivals.each_choice(self, space: Space, visit: fn(Values)) {
   // More rivals than numbers would take factorial time to run out.
-  if @sets.any(labels => labels.size - 1 > space.last - space.first) { return }
+  if @sets.any(labels => labels.size > space.size()) { return }
 
   var values: Values = Map()
   @choose(@sets_of.keys(), space, edit values, visit)

@@ -126,6 +126,7 @@ data Scale { dimension: Int, max_free: Size, max_summed: Size }
 const scales: List<Scale> = [
   Scale { dimension: 1, max_free: 3, max_summed: 6 },
   Scale { dimension: 2, max_free: 3, max_summed: 3 },
+  Scale { dimension: 2, max_free: 1, max_summed: 6 },
   Scale { dimension: 3, max_free: 2, max_summed: 3 },
   Scale { dimension: 4, max_free: 2, max_summed: 2 },
   Scale { dimension: 12, max_free: 1, max_summed: 1 },
