@@ -72,7 +72,7 @@ echo 'A^i_j B^j_k' | "$PROGRAM" --dimension 50 > out
 expect_equal 'a product of 50 by 50 matrices' 2501 "$(grep -c '' out)"
 
 # Brackets and definitions. Each of these takes a few seconds at most.
-count_terms() { timeout 60 "$PROGRAM" in | awk '{ print gsub(/ [-+] /, "") + 1 }'; }
+count_terms() { timeout "${1:-60}" "$PROGRAM" in | awk '{ print gsub(/ [-+] /, "") + 1 }'; }
 
 generate 'for (n = 0; n < 30; n++) printf "(a + b)"' > in
 expect_equal 'thirty copies of (a + b)' 31 "$(count_terms)"
@@ -145,3 +145,20 @@ expect_equal 'eight traces' '  = 100000000' "$(spell_out 10 10)"
 
 generate 'for (n = 0; n < 14; n++) printf "(u^i u_i)"' > in
 expect_equal 'fourteen copies of (u^i u_i)' 120 "$(count_spelled 3 10)"
+
+# The order of the factors mustn't decide the time.
+generate '
+  print "symmetric g_ij; define p^i = u^i + v^i"
+  for (n = 0; n < 32; n += 2) printf "g_{%s %s} p^%s ", name(n), name(n + 1), name(n)
+  for (n = 1; n < 32; n += 2) printf "p^%s ", name(n)
+' > in
+expect_equal 'sixteen squares, with their second vectors last' 153 "$(count_terms 10)"
+
+generate '
+  print "kronecker E^i_j; define P^i_j = E^i_j - n^i n_j"
+  for (step = 0; step < 60; step++) {
+    n = step * 37 % 60 * 2
+    printf "P^%s_%s E^%s_%s ", name(n), name(n + 1), name(n + 1), name(n + 2)
+  }
+' > in
+expect_equal 'sixty projectors with deltas between, out of order' 61 "$(count_terms 10)"
