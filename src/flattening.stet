@@ -1,4 +1,5 @@
 // Turns a sum into a tidied one that has no brackets, and no tensors that a definition covers.
+import ./agenda { Agenda }
 import ./checking { CheckedSum }
 import ./definitions { Definitions }
 import ./multiplying { Operand }
@@ -60,25 +61,19 @@ fn operands_at(
 }
 
 // Terms are combined between one operand and the next, or thirty copies of (a + b) would make 2^30
-// of them. More of them combine if the single terms go in first, with their symmetries, and then
-// each time the operand that's summed most with the product so far.
+// of them. More of them combine if the single terms go in first, with their symmetries.
 fn multiply_out(operands: [Operand], symmetries: Symmetries) -> List<Term> {
   var products = multiplying.multiply(operands.filter(operand => operand.terms.size <= 1))
-  var waiting = operands.filter(operand => operand.terms.size > 1)
-  while not products.is_empty() and not waiting.is_empty() {
+  plain = products.first() else return []
+  var agenda = Agenda.new(operands.filter(operand => operand.terms.size > 1), plain, symmetries)
+  while not products.is_empty() and not agenda.is_done() {
     if products.size > 1 { products = tidy_products(products, symmetries) }
 
     so_far = Operand.bracket(products)
-    next = waiting.find_max_by(operand => letters_in_common(so_far, operand))
-      else panic("an operand is waiting")
-    products = multiplying.multiply([so_far, waiting.remove(next)])
+    products = multiplying.multiply([so_far, agenda.take_next(so_far)])
   }
 
   products
-}
-
-fn letters_in_common(bracket: Operand, other: Operand) -> Int {
-  other.labels.count((_, label) => label is :letter(letter) and bracket.labels.has(letter))
 }
 
 // Tidies what `multiply` has returned, with Latin names.
