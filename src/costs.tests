@@ -140,3 +140,25 @@ test "a chain of projectors and deltas is multiplied out in little memory, in an
   expect answer_within(1024, vectors_and_projectors + factors.join(" "))
     == answer(vectors_and_projectors + expected)
 }
+
+// Returns the generalized delta of these indices, which has a term for each order of the lower
+// ones.
+fn generalized_delta(upper: [Text], lower: [Text]) -> Text {
+  first = upper.first() else return "1"
+  terms = List.filled_by(lower.size, at => {
+    rest = generalized_delta(upper[1..], lower[..at] + lower[at + 1..])
+    "{if at % 2 == 0 { "+" } else { "-" }} δ^{first}_{lower[at]} ({rest})"
+  })
+
+  terms.join(" ")
+}
+
+test "the square of a long definition needs little more memory than its answer" {
+  bracket = "(1+x+y+z+t)"
+  expect answer_within(4096, "define f = {bracket.repeat(5)}; f f") == answer(bracket.repeat(10))
+
+  delta = generalized_delta(["a", "b", "c", "d", "e"], ["i", "j", "k", "l", "m"])
+  input = "kronecker δ^i_j; define D^\{abcde}_ijklm = {delta}; D^\{abcde}_ijklm D^\{ijklm}_abcde"
+  falling = List.filled_by(5, at => "(δ^i_i - {at})").join("")
+  expect answer_within(4096, input) == answer("kronecker δ^i_j; 120 {falling}")
+}

@@ -162,3 +162,23 @@ generate '
   }
 ' > in
 expect_equal 'sixty projectors with deltas between, out of order' 61 "$(count_terms 10)"
+
+# Products of long sums. src/costs.tests holds smaller ones to a limit on memory.
+generate 'printf "define f = "; for (n = 0; n < 10; n++) printf "(1+x+y+z+t)"; print "; f f"' > in
+expect_equal 'the square of a definition with 1,001 terms' 10626 "$(count_terms)"
+
+# Each of the numbers below 720 picks one order of the lower indices.
+generate '
+  printf "kronecker E^i_j; define D^{abcdef}_{ijklmn} ="
+  for (order = 0; order < 720; order++) {
+    unused = "ijklmn"; rest = order; swaps = 0; term = ""
+    for (n = 0; n < 6; n++) {
+      at = rest % (6 - n); rest = int(rest / (6 - n)); swaps += at
+      term = term " E^" name(n) "_" substr(unused, at + 1, 1)
+      unused = substr(unused, 1, at) substr(unused, at + 2)
+    }
+    printf " %s%s", swaps % 2 ? "-" : "+", term
+  }
+  print "; D^{abcdef}_{ijklmn} D^{ijklmn}_{abcdef}"
+' > in
+expect_equal 'the generalized delta, summed with itself' 6 "$(count_terms)"
