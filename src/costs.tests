@@ -162,3 +162,24 @@ test "the square of a long definition needs little more memory than its answer" 
   falling = List.filled_by(5, at => "(δ^i_i - {at})").join("")
   expect answer_within(4096, input) == answer("kronecker δ^i_j; 120 {falling}")
 }
+
+// These are all the places where two long sums can meet: at the end of a product or before it, in a
+// bracket, in a definition, and in each of many terms.
+const meetings: List<Text> = [
+  `f h`,
+  `(F)(H)`,
+  `f h (x + 1) - x f h`,
+  `1/2 (2 (f h))`,
+  `define d = f h; d`,
+  `TERMS`,
+]
+
+test "terms that combine take little memory, wherever they come from" (seed: u64) {
+  var rng = random.new(seed)
+  brackets = List.filled_by(10, _ => "({rng.between(1, 3)} + x - y + {rng.between(1, 3)} z)")
+  (f, h) = (brackets[..5].join(""), brackets[5..].join(""))
+  terms = answer(h).replace(" + ", " f + ").replace(" - ", " f - ") + " f"
+  meeting = meetings[rng.below(meetings.size)].replace("F", f).replace("H", h)
+  input = "define f = {f}; define h = {h}; {meeting.replace("TERMS", terms)}"
+  expect answer_within(2048, input) == answer(brackets.join(""))
+}
