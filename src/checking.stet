@@ -59,7 +59,7 @@ pub type Problem = repeated(Index) | different_free(found: Set<Index>, expected:
 // The first term that breaks a rule, by its position in the sum.
 pub data BadTerm { position: Size, problem: Problem }
 
-pub fn check(terms: [Term]) -> CheckedSum {
+pub fn check(take terms: List<Term>) -> CheckedSum {
   require terms.size > 0
   claim succeeds == every term in terms {
     has_no_repeats(written_indices(term)) and have_same_free_indices(term, terms[0])

@@ -7,6 +7,10 @@ import ./sums { Sum }
 import ./symmetries { Symmetries }
 import ./terms { Term }
 import ./tidying
+import ./totals { Total }
+
+// About this many products are made before they're combined.
+const batch_size = 256
 
 pub fn flatten(
   sum: Sum,
@@ -22,17 +26,20 @@ pub fn flatten(
     return tidying.tidy(sum.outline, symmetries, is_greek)
   }
 
-  var products = List<Term>()
+  var total = Total.new()
   for position in 0..sum.brackets.size {
+    invariant every added in total.added { sum.outline.admits(added.factors) }
+
     operands = operands_at(sum, position, definitions, symmetries)
-    products.append(multiply_out(operands, symmetries))
+    multiply_out(operands, symmetries, batch => {
+      invariant every added in total.added { sum.outline.admits(added.factors) }
+
+      if batch.free != sum.outline.free { panic("multiplying out has changed the free indices") }
+      tidying.add_tidied(edit total, batch, symmetries, is_greek)
+    })
   }
 
-  if products.is_empty() { return [] }
-
-  flat = check_products(products)
-  if flat.free != sum.outline.free { panic("multiplying out has changed the free indices") }
-  tidying.tidy(flat, symmetries, is_greek)
+  total.into_terms()
 }
 
 // Returns the sums whose product is one term.
@@ -60,28 +67,49 @@ fn operands_at(
   operands
 }
 
+// Visits the terms of a product in batches, which aren't tidied.
+//
 // Terms are combined between one operand and the next, or thirty copies of (a + b) would make 2^30
 // of them. More of them combine if the single terms go in first, with their symmetries.
-fn multiply_out(operands: [Operand], symmetries: Symmetries) -> List<Term> {
+fn multiply_out(operands: [Operand], symmetries: Symmetries, visit: fn(CheckedSum)) {
   var products = multiplying.multiply(operands.filter(operand => operand.terms.size <= 1))
-  plain = products.first() else return []
+  plain = products.first() else return
   var agenda = Agenda.new(operands.filter(operand => operand.terms.size > 1), plain, symmetries)
-  while not products.is_empty() and not agenda.is_done() {
-    if products.size > 1 { products = tidy_products(products, symmetries) }
+  if agenda.is_done() { return visit(check_products(products)) }
 
+  while not products.is_empty() {
     so_far = Operand.bracket(products)
-    products = multiplying.multiply([so_far, agenda.take_next(so_far)])
-  }
+    next = agenda.take_next(so_far)
+    if agenda.is_done() { return each_batch(so_far, next, visit) }
 
-  products
+    var total = Total.new()
+    each_batch(
+      so_far,
+      next,
+      batch => tidying.add_tidied(edit total, batch, symmetries, is_greek: false),
+    )
+    products = total.into_terms()
+  }
+}
+
+// Multiplies a few terms of `left` at a time, since two long sums can have far more products than
+// there's memory for, even if few are left once they're combined.
+fn each_batch(take left: Operand, take right: Operand, visit: fn(CheckedSum)) {
+  var terms = take left.terms
+  rows = batch_size.ceil_div(right.terms.size)
+  var pair = [Operand { terms: [], labels: left.labels }, right]
+  while not terms.is_empty() {
+    pair[0].terms = terms.split_off(max(terms.size - rows, 0))
+    visit(check_products(multiplying.multiply(pair)))
+  }
 }
 
 // Tidies what `multiply` has returned, with Latin names.
-pub fn tidy_products(products: [Term], symmetries: Symmetries) -> List<Term> {
+pub fn tidy_products(take products: List<Term>, symmetries: Symmetries) -> List<Term> {
   if products.is_empty() { return [] }
   tidying.tidy(check_products(products), symmetries, is_greek: false)
 }
 
-fn check_products(products: [Term]) -> CheckedSum {
+fn check_products(take products: List<Term>) -> CheckedSum {
   checking.check(products) catch _ { panic("multiplying out has broken the index rules") }
 }

@@ -21,16 +21,24 @@ pub fn tidy(sum: CheckedSum, symmetries: Symmetries, is_greek: Bool) -> List<Ter
   // The answer follows the rules too, and has the free indices of what was written.
   claim every term in result { sum.admits(term.factors) }
 
-  names = Names.for_sum(sum, is_greek)
   var total = Total.new()
+  add_tidied(edit total, sum, symmetries, is_greek)
+  total.into_terms()
+}
+
+// A long sum can be tidied a few terms at a time, by adding them all to one total.
+pub fn add_tidied(edit total: Total, sum: CheckedSum, symmetries: Symmetries, is_greek: Bool) {
+  spec before = old total.added
+  claim total.added == before + standard_terms(sum.terms, symmetries, Names.for_sum(sum, is_greek))
+  claim every added in total.added[before.size..] { sum.admits(added.factors) }
+
+  names = Names.for_sum(sum, is_greek)
   for done, term in sum.terms {
-    invariant total.added == standard_terms(sum.terms[..done], symmetries, names)
-    invariant every added in total.added { sum.admits(added.factors) }
+    invariant total.added == before + standard_terms(sum.terms[..done], symmetries, names)
+    invariant every added in total.added[before.size..] { sum.admits(added.factors) }
 
     if simplify(term, symmetries, names) is some(standard) { total.add(standard) }
   }
-
-  total.into_terms()
 }
 
 // Returns none if the term is zero, by a delta or because it equals its own negative. It's inline,
