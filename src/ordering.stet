@@ -143,7 +143,7 @@ fn Piece.first_ranks(self) -> Ranks {
 fn Piece.refine(self, take ranks: Ranks) -> Ranks {
   claim result.size == old ranks.size
 
-  loop {
+  while has_tie(ranks) {
     var keys = ranks.map(rank => (rank, List<(Size, Bool, Size, Size)>()))
     for Contraction { first, second, first_height, .. } in @contractions {
       for (own, is_down, other) in [
@@ -156,9 +156,11 @@ fn Piece.refine(self, take ranks: Ranks) -> Ranks {
 
     for edit key in keys { key.1.sort() }
     refined = rank_by(keys)
-    if refined == ranks { return ranks }
+    if refined == ranks { break }
     ranks = refined
   }
+
+  ranks
 }
 
 // Breaks a tie in favor of one factor.
@@ -180,9 +182,9 @@ fn Piece.search(self, ranks: Ranks, edit orbits: UnionFind) -> Arrangement {
 
   claim if fails { @is_zero() }
 
-  tied = first_tie(ranks)
-  if tied.is_empty() { return @arrange(ranks) }
+  if not has_tie(ranks) { return @arrange(ranks) }
 
+  tied = first_tie(ranks)
   first_branch = @put_first(ranks, tied[0])
   var best = @search(first_branch, edit orbits), tried = List<Size>(), samples = List<Arrangement>()
   tried.push(tied[0])
@@ -242,6 +244,9 @@ fn note_if_same(a: Arrangement, b: Arrangement, edit orbits: UnionFind) -> Bool 
   for at, position in a.positions { _ = orbits.union(position, b.positions[at]) }
   true
 }
+
+// With no tie, the ranks are 0, 1, 2 and so on, and each tie lowers their sum.
+fn has_tie(ranks: Ranks) -> Bool { 2 * ranks.sum() < ranks.size * (ranks.size - 1) }
 
 // Returns the factors that share the lowest tied rank, which is none of them if there's no tie.
 fn first_tie(ranks: Ranks) -> List<Size> {

@@ -94,3 +94,7 @@ test "factors that can trade places after one choice aren't assumed to after ano
     expect answer("{declarations}; {factors.join(" ")}") == expected
   }
 }
+
+test "ranks have a tie just when two keys are equal" (keys: List<u8>) {
+  expect has_tie(rank_by(keys)) == (Set.of(keys).size < keys.size)
+}
