@@ -33,10 +33,7 @@ pub fn add_tidied(edit total: Total, sum: CheckedSum, symmetries: Symmetries, is
   claim every added in total.added[before.size..] { sum.admits(added.factors) }
 
   names = Names.for_sum(sum, is_greek)
-  for done, term in sum.terms {
-    invariant total.added == before + standard_terms(sum.terms[..done], symmetries, names)
-    invariant every added in total.added[before.size..] { sum.admits(added.factors) }
-
+  for term in sum.terms {
     if simplify(term, symmetries, names) is some(standard) { total.add(standard) }
   }
 }
