@@ -87,6 +87,11 @@ pub fn Fraction.times(self, other: Fraction) -> Fraction {
     @denominator.value() * other.denominator.value(),
   )
 
+  // Reducing a long fraction is slow, and 1 or -1 leaves it in lowest terms.
+  if other.denominator.to_int() == 1 and other.numerator.to_int() is some(1 | -1) {
+    return Fraction { numerator: @numerator.mul(other.numerator), denominator: copy @denominator }
+  }
+
   in_lowest_terms(@numerator.mul(other.numerator), @denominator.mul(other.denominator))
 }
 
