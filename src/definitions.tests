@@ -74,6 +74,29 @@ test "a sum with no letters takes its alphabet from all the definitions that it 
     == [`2 T^μ_μ`, `T^i_i T^j_j`, `T^i_i`, `T^i_i`, `T^ν_ν v^μ`, `T^j_j v^i`]
 }
 
+test "a sum's own letters outrank those of its definitions, and any Latin one makes it Latin" {
+  input = """
+    define s = T^α_α
+    define t = T^a_a
+    define h = s + 0 t
+    s s
+    s t
+    h
+    t v^μ
+    u^α v_α (x + T^a_a - T^a_a)
+    s s s s s s s s s s
+    """
+
+  expect answers(input) == [
+    `T^μ_μ T^ν_ν`,
+    `T^i_i T^j_j`,
+    `T^i_i`,
+    `T^ν_ν v^μ`,
+    `u^i v_i x`,
+    `T^μ_μ T^ν_ν T^ρ_ρ T^σ_σ T^τ_τ T^φ_φ T^χ_χ T^ψ_ψ T^ω_ω T^μ'_μ'`,
+  ]
+}
+
 test "'define' may have any capitals, and names no tensor" {
   word = each("define", "DEFINE", "dEfInE")
   expect answer("{word} x=2y; x {word}' {word}2 {word}d").starts_with("2 ")

@@ -56,6 +56,23 @@ test "the parts of a term keep its sign, its coefficient and its free indices" {
   ]
 }
 
+test "an antisymmetric tensor with a component number is spelled out beside traces" {
+  input = """
+    kronecker δ^i_j; antisymmetric ε_\{ijk}
+    1/6 x ε_\{1jk} u^j v^k δ^a_a
+    ε_\{ijk} u^i u^j v^k
+    ε_\{12k} ε^\{12k} A^a_a δ^b_b
+    """
+
+  expect answers(input, Space.new(3, false)) == [
+    `1/6 u^i v^j x δ^k_k ε_{1ij}`,
+    `  = 1/2 u^2 v^3 x ε_{123} - 1/2 u^3 v^2 x ε_{123}`,
+    `0`,
+    `A^i_i δ^j_j ε^{12k} ε_{12k}`,
+    `  = 3 A^1_1 ε^{123} ε_{123} + 3 A^2_2 ε^{123} ε_{123} + 3 A^3_3 ε^{123} ε_{123}`,
+  ]
+}
+
 test "a small part that's zero spares the others" {
   chain = List.filled_by(40, at => "M^i{"'".repeat(at)}_i{"'".repeat((at + 1) % 40)}").join(" ")
   expect answers("antisymmetric e_ijk; {chain} e_abc u^a v^b w^c", plane)[1] == `  = 0`
@@ -73,6 +90,8 @@ test "a component has to exist" {
   expect mistakes(`v^1 + v^3`, plane)
     == ["1:7: this term has component 3, but indices run from 1 to 2"]
   expect mistakes(`v^0`, plane).size == 1
+  expect mistakes("define w = v^3\na\n", plane)
+    == ["1:12: this term has component 3, but indices run from 1 to 2"]
 }
 
 test "the largest dimension and component don't overflow" {

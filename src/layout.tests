@@ -47,12 +47,19 @@ test "a minus is a mistake below a definition of several lines, or one that has 
   found = mistakes(each("define p = 1/0\n  + a", "1/0\n  + a; define p = b") + "\n- c\n- d")
   expect found.size == 2 and found[1] == "3:1: {needs_indent_or_blank}"
   expect mistakes("define p = 1/0; a\n- b").size == 1
+  expect mistakes("x\ndefine p = 1/0\n  + a\n# the field\n- b\n")
+    == ["2:14: can't divide by zero", "5:1: {needs_indent_or_blank}"]
 }
 
 test "a minus starts a new sum once something stands between it and a definition" {
   input = "define p^i = m v^i\n  - q A^i\n\n-p^i\n- 2 p^i\ndefine a = b;\n- a\n"
     + "define c = d; c\n- c\ndefine e = h\nsymmetric g_ij\n- e\n"
   expect answers(input) == ["A^i q - m v^i", "2 A^i q - 2 m v^i", "-b", "d", "-d", "-h"]
+}
+
+test "a minus starts a new sum below a name that only starts with a keyword" {
+  input = "symmetric' + 2 symmetric'\ndefined\n- kronecker2\nw; DEFINE x = y\n  - z; x\n- x\n"
+  expect answers(input) == ["3 symmetric'", "defined", "-kronecker2", "w", "y - z", "-y + z"]
 }
 
 test "either sign starts a sum at the top, or after a blank line, a semicolon or a declaration" {
@@ -77,6 +84,15 @@ test "the statements around a mistake are still checked" {
   found = mistakes("{above}\n{each("+", "  +", "  -")} A_ii")
   expect found.size == 2 and found[1].contains("more than once")
   expect mistakes("A_ii\n+ b\n+ c\n  + d").map(line => line[..4]) == ["1:1:", "2:1:", "3:1:"]
+}
+
+test "a sign that runs into a declaration ends its sum, but one that runs into 'define' doesn't" {
+  first = each("x +", "define p = x +")
+  found = mistakes("{first}\n{each("symmetric g_ij", " kronecker δ^i_j")}\n{each("+", "  +")} A_ii")
+  expect found.size == 2 and found[1].contains("more than once")
+
+  expect mistakes("x +\ndefine q = a\n  + A_ii\n- b").size == 1
+  expect mistakes("define p = x +\ndefine q = a\n- b")[1] == "3:1: {needs_indent_or_blank}"
 }
 
 fn random_indent(edit rng: Rng, size: Int) -> Text {

@@ -17,6 +17,8 @@ test "a carriage return ends a line" with scenarios {
   with_tool(() => {
     expect run_command("", input: "a + b\rc + d\r") == CommandResult { stdout: "a + b\nc + d\n" }
     expect run_command("", input: "# sums\rA_ii\r").exit_code == 1
+    expect run_command("", input: "\u{feff}a\r  + b\r\n- c # define x = y;\r\n  - d\re")
+      == CommandResult { stdout: "a + b\n-c - d\ne\n" }
   })
 }
 
@@ -57,6 +59,15 @@ test "sums are spelled out for a chosen dimension" with scenarios {
     expect run_command("--dimension 2 --from-zero", input: "T^μ_μ")
       == CommandResult { stdout: "T^μ_μ\n  = T^0_0 + T^1_1\n" }
     expect run_command(each("in -d 0", "in -d -1", "in -d x", "in --from-zero")).exit_code == 2
+  })
+}
+
+test "--from-zero needs a dimension" with scenarios {
+  with_tool(() => {
+    refused = run_command("--from-zero", input: "a\n")
+    expect refused.exit_code == 2
+      and refused.stdout == ""
+      and refused.stderr.contains("--dimension")
   })
 }
 

@@ -21,6 +21,20 @@ test "a declaration can choose some of the indices" {
   expect answer(`antisymmetric T_ijk in i k; T_cab`) == `-T_{bac}`
 }
 
+test "only the declared swaps bring terms together" {
+  input = """
+    antisymmetric R_\{abcd} in a b; antisymmetric R_\{abcd} in c d
+    symmetric Γ^i_\{jk} in j k
+    R_\{dcba} + 0.25 R_\{cdba}
+    Γ^c_\{ba} - 1/3 Γ^c_\{ab}
+    R_\{abcd} - R_\{cdab}
+    R_\{ba} + R_\{ab}
+    """
+
+  expect answers(input)
+    == [`3/4 R_{cdab}`, `2/3 Γ^c_{ab}`, `R_{abcd} - R_{cdab}`, `R_{ab} + R_{ba}`]
+}
+
 test "declarations that overlap are merged" {
   pairs = `antisymmetric T_ijkl in ij; antisymmetric T_ijkl in kl; antisymmetric T_ijkl in jk`
   expect answer("{pairs}; T_dbca") == `-T_{abcd}`

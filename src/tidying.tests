@@ -3,6 +3,8 @@ import ./helpers { answer }
 test "matching terms are combined exactly" {
   expect answer(`1/2 v^i + 1/3 v^i - 0.1 v^i`) == `11/15 v^i`
   expect answer(`9223372036854775807 x + 9223372036854775807 x`) == `18446744073709551614 x`
+  expect answer(`9223372036854775807 x + 9223372036854775807 x + 0.1 y + 0.2 y`)
+    == `18446744073709551614 x + 3/10 y`
   expect answer(`2 - 1/2`) == `3/2`
 }
 
