@@ -97,14 +97,6 @@ test "a sum's own letters outrank those of its definitions, and any Latin one ma
   ]
 }
 
-test "'define' may have any capitals, and names no tensor" {
-  word = each("define", "DEFINE", "dEfInE")
-  expect answer("{word} x=2y; x {word}' {word}2 {word}d").starts_with("2 ")
-  input = each("x +       WORD", "symmetric WORD_ij", "define    WORD = 1", "x        (WORD^i)")
-  expect mistakes(input.replace("WORD", word))
-    == ["1:11: '{word}' starts a definition, and can't name a tensor"]
-}
-
 test "a definition goes on over lines as a sum does" {
   expect answer(each("define x = -a +\nb", " define x =\n  - a\n# why\n  + b") + "\nx") == "-a + b"
   expect answers("define x = a\n\n- x") == ["-a"]

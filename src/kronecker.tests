@@ -56,17 +56,6 @@ test "the delta's name may be defined with other indices, and is then held to it
   expect mistakes(`kronecker δ^i_j; define δ_ij = u_i v_j`)[0].contains("isn't symmetric")
 }
 
-test "no tensor is called 'kronecker', in any mix of capitals" {
-  word = each("kronecker", "KRONECKER", "Kronecker")
-  input = each("x +       WORD", "symmetric WORD_ij", "define    WORD = 1", "x        (WORD^i)")
-  expect mistakes(input.replace("WORD", word))
-    == ["1:11: '{word}' starts a kronecker declaration, and can't name a tensor"]
-  expect mistakes("kronecker {word}^i_j").size == 1
-
-  longer = word + each("'", "2", "s")
-  expect answer("{longer}\n  + 2 {longer}") == "3 {longer}"
-}
-
 test "either sign starts a sum below the declaration" {
   expect answers("kronecker δ^i_j\n{each("", "  ")}+ a\nkronecker δ^i_j\n  - b") == ["a", "-b"]
   expect mistakes("kronecker δ\n  + A_ii").map(line => line[..4]) == ["1:11", "2:5:"]

@@ -2,12 +2,11 @@
 // goes on below. Its lines end with LF, as decoding.stet leaves them.
 import scan { Scanner }
 import ./fractions { Fraction }
+import ./keywords { Keyword }
 import ./mistakes { Mistake }
 import ./symmetries { Declaration, Group, Symmetry }
 import ./terms { Factor, Label, Term }
 import ./tokens
-
-const name_bytes = ascii_set_where(byte => byte.is_letter() or byte.is_digit() or byte == '\'')
 
 const max_nesting = 100
 
@@ -70,21 +69,21 @@ fn skip_after_mistake(edit input: Scanner, start: Size, indent: Size) {
 // Returns false if the last line ends with a semicolon or a declaration. It may have mistakes.
 fn ends_in_sum(text: Str) -> Bool {
   word = last_opening_word(after_last(text, '\n')) else return false
-  symmetry_named(word) is none and not is_kronecker(word)
+  keywords.named(word) is none | some(:define)
 }
 
 // The last statement starts on the last line that has a semicolon, or else on the first line.
 fn ends_in_definition(text: Str) -> Bool {
   lines = text.lines()
   start = lines.find_last_where(line => without_comment(line).has(';')) else 0
-  last_opening_word(lines[start]) is some(word) and is_define(word)
+  last_opening_word(lines[start]) is some(word) and keywords.named(word) == :define
 }
 
 // Returns the word that starts the line's last statement, or none if that statement is empty.
 fn last_opening_word(line: Str) -> Str? {
   var statement = scan.new(after_last(without_comment(line), ';'))
   tokens.skip_spaces(edit statement)
-  if statement.is_at_end() { none } else { statement.eat_while(name_bytes) }
+  if statement.is_at_end() { none } else { statement.eat_while(keywords.word_bytes) }
 }
 
 fn without_comment(line: Str) -> Str { line.cut('#').0 }
@@ -140,34 +139,17 @@ fn read_statement(edit input: Scanner, edit document: Document, indent: Size, ab
     }
   }
 
-  var ahead = input
-  word = ahead.eat_while(name_bytes)
-  if symmetry_named(word) is some(symmetry) {
-    input = ahead
-    declaration = read_declaration(edit input, symmetry)
-    document.declarations.push(WrittenDeclaration { offset, declaration })
-  } else if is_kronecker(word) {
-    input = ahead
-    declaration = read_delta(edit input) catch mistake {
+  match keywords.eat(edit input) {
+    none => document.sums.push(read_outer_sum(edit input, indent))
+    some(:define) => read_definition(edit input, edit document.definitions, offset, indent)
+    some(:symmetric) => document.declarations.push(read_symmetry(edit input, offset, :symmetric))
+    some(:antisymmetric) =>
+      document.declarations.push(read_symmetry(edit input, offset, :antisymmetric))
+    some(:kronecker) => document.declarations.push(read_delta(edit input, offset) catch mistake {
       fail Mistake { ..mistake, message: "in a kronecker declaration, {mistake.message}" }
-    }
-
-    document.declarations.push(WrittenDeclaration { offset, declaration, is_delta: true })
-  } else if is_define(word) {
-    input = ahead
-    read_definition(edit input, edit document.definitions, offset, indent)
-  } else {
-    document.sums.push(read_outer_sum(edit input, indent))
+    })
   }
 }
-
-fn symmetry_named(word: Str) -> Symmetry? {
-  Symmetry.all.first_where(symmetry => word.bytes.equals_no_case_ascii(symmetry.name))
-}
-
-fn is_define(word: Str) -> Bool { word.bytes.equals_no_case_ascii("define") }
-
-fn is_kronecker(word: Str) -> Bool { word.bytes.equals_no_case_ascii("kronecker") }
 
 // Reads what follows the keyword, such as "v_i = g_{ij} v^j". The definition is listed even if its
 // sum can't be read, so that its uses aren't taken for ordinary tensors and blamed for that.
@@ -181,7 +163,7 @@ fn read_definition(
   offset = input.offset()
   tensor = read_tensor(edit input)
   definitions.push(WrittenDefinition { offset: start, tensor, sum: none })
-  if not are_different_letters(tensor.indices.map(index => index.label)) {
+  if not are_different_letters(tensor.labels()) {
     fail Mistake { offset, message: "a defined tensor's indices have to be different letters" }
   }
 
@@ -195,42 +177,57 @@ fn read_definition(
 }
 
 // Reads what follows the keyword, such as "F_{ij}" or "R_{ijkl} in k l".
-fn read_declaration(edit input: Scanner, symmetry: Symmetry) -> Declaration {
-  tokens.skip_spaces(edit input)
-  offset = input.offset()
-  factor = read_any_tensor(edit input)
-  labels = factor.indices.map(index => index.label)
-  if not are_two_or_more_letters(labels) {
-    fail Mistake {
-      offset,
-      message: "write the tensor with two or more indices, all different letters, as in F_\{ij}",
-    }
-  }
+fn read_symmetry(edit input: Scanner, start: Size, symmetry: Symmetry) -> WrittenDeclaration {
+  tensor = read_declared_tensor(
+    edit input,
+    each => each.indices.size >= 2,
+    "two or more indices, all different letters, as in F_\{ij}",
+  )
 
-  tokens.skip_spaces(edit input)
+  labels = tensor.labels()
   has_choice = not is_at_statement_end(input)
   slots = if has_choice { read_chosen_slots(edit input, labels) } else { every_slot(labels) }
 
   // allow(slow-guard): it looks at each slot once, as reading them did.
-  Declaration { name: factor.name, rank: labels.size, group: Group { symmetry, slots } }
+  declaration = Declaration {
+    name: tensor.name,
+    rank: labels.size,
+    group: Group { symmetry, slots },
+  }
+
+  WrittenDeclaration { offset: start, declaration }
 }
 
-// Reads what follows the keyword, such as "δ^i_j", and returns the symmetry that it declares.
-fn read_delta(edit input: Scanner) -> Declaration {
+// Reads what follows the keyword, such as "δ^i_j".
+fn read_delta(edit input: Scanner, start: Size) -> WrittenDeclaration {
+  tensor = read_declared_tensor(
+    edit input,
+    each => each.is_one_up_one_down(),
+    "two different letters, one up and one down, as in δ^i_j",
+  )
+
+  if not is_at_statement_end(input) { fail tokens.unexpected(input, "the end of the line") }
+  declaration = Declaration {
+    name: tensor.name,
+    rank: 2,
+    group: Group { symmetry: :symmetric, slots: [0, 1] },
+  }
+
+  WrittenDeclaration { offset: start, declaration, is_delta: true }
+}
+
+// Reads the tensor that a declaration is about, and the spaces around it. Its indices have to be
+// different letters, and to suit the declaration. `wanted` says so in words.
+fn read_declared_tensor(edit input: Scanner, suits: fn(Factor) -> Bool, wanted: Str) -> Factor {
   tokens.skip_spaces(edit input)
   offset = input.offset()
-  factor = read_any_tensor(edit input)
-  labels = factor.indices.map(index => index.label)
-  if not factor.is_one_up_one_down() or not are_different_letters(labels) {
-    fail Mistake {
-      offset,
-      message: "write the tensor with two different letters, one up and one down, as in δ^i_j",
-    }
+  tensor = read_tensor(edit input, in_declaration: true)
+  if not suits(tensor) or not are_different_letters(tensor.labels()) {
+    fail Mistake { offset, message: "write the tensor with {wanted}" }
   }
 
   tokens.skip_spaces(edit input)
-  if not is_at_statement_end(input) { fail tokens.unexpected(input, "the end of the line") }
-  Declaration { name: factor.name, rank: 2, group: Group { symmetry: :symmetric, slots: [0, 1] } }
+  tensor
 }
 
 fn every_slot(labels: [Label]) -> List<Size> { List.filled_by(labels.size, slot => Size(slot)) }
@@ -238,7 +235,7 @@ fn every_slot(labels: [Label]) -> List<Size> { List.filled_by(labels.size, slot 
 // Reads "in k l", and returns where those indices are among `labels`.
 fn read_chosen_slots(edit input: Scanner, labels: [Label]) -> List<Size> {
   offset = input.offset()
-  if not input.eat_keyword("in", name_bytes) {
+  if not input.eat_keyword("in", keywords.word_bytes) {
     fail tokens.unexpected(input, "'in' or the end of the line")
   }
 
@@ -255,15 +252,14 @@ fn read_chosen_slots(edit input: Scanner, labels: [Label]) -> List<Size> {
 
   chosen = runs.flat_map(run => run)
   slots: List<Size> = chosen.filter_map(label => labels.find(label))
-  if slots.size == chosen.size and are_two_or_more_letters(chosen) { return slots }
+  if slots.size == chosen.size and chosen.size >= 2 and are_different_letters(chosen) {
+    return slots
+  }
+
   fail Mistake {
     offset,
     message: "after 'in', list two or more of the tensor's indices, once each",
   }
-}
-
-fn are_two_or_more_letters(labels: [Label]) -> Bool {
-  labels.size >= 2 and are_different_letters(labels)
 }
 
 fn are_different_letters(labels: [Label]) -> Bool {
@@ -349,30 +345,11 @@ fn read_bracket(edit input: Scanner, indent: Size, depth: Size) -> List<WrittenT
   sum
 }
 
-// Reads a tensor that a sum may have.
-fn read_tensor(edit input: Scanner) -> Factor {
+// Reads a tensor, and refuses it if its name is reserved.
+fn read_tensor(edit input: Scanner, in_declaration: Bool = false) -> Factor {
   offset = input.offset()
-  factor = read_any_tensor(edit input)
-  if symmetry_named(factor.name) is not none {
-    fail Mistake { offset, message: "'{factor.name}' starts a declaration, and can't be in a sum" }
-  }
-
-  factor
-}
-
-fn read_any_tensor(edit input: Scanner) -> Factor {
-  offset = input.offset()
-  factor = tokens.read_factor(edit input)
-  if is_define(factor.name) {
-    fail Mistake { offset, message: "'{factor.name}' starts a definition, and can't name a tensor" }
-  }
-
-  if is_kronecker(factor.name) {
-    fail Mistake {
-      offset,
-      message: "'{factor.name}' starts a kronecker declaration, and can't name a tensor",
-    }
-  }
-
-  factor
+  tensor = tokens.read_factor(edit input)
+  keyword = keywords.named(tensor.name) else return tensor
+  if in_declaration and keyword.is_declarable { return tensor }
+  fail Mistake { offset, message: "'{tensor.name}' {keyword.refusal}" }
 }

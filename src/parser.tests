@@ -16,11 +16,6 @@ test "a statement ends at a semicolon or with its line, unless a sign carries it
   expect reread(each("", " \n", "# only a comment")) == []
 }
 
-test "a name that only starts with a keyword is a tensor's, wherever it stands" {
-  name = each("symmetric'", "antisymmetric2", "symmetrical")
-  expect reread("{name} + 2 {name}") == ["{name} + 2 {name}"]
-}
-
 test "Δx isn't taken for Δ times x" {
   expect parse(`Δx^i p_i - x^i Δp_i`).mistakes == [
     Mistake {

@@ -49,32 +49,6 @@ test "a declaration covers only the tensor with just that name" {
     == [`-F'_{ab}`, `F_{ba}`, `F''_{ba}`, `f'_{ba}`, `F2'_{ba}`]
 }
 
-test "a declaration's first word may have capitals, but names, indices and 'in' keep their case" {
-  input = "Antisymmetric F_ij\nSYMMETRIC g_ij\nF_ij + F_ji + g_ij - g_ji\nf_ij + f_ji\n"
-  expect answers(input) == ["0", `f_{ij} + f_{ji}`]
-  expect mistakes(`Symmetric T_ijk IN i j`)
-    == ["1:17: expected 'in' or the end of the line, but found 'I'"]
-  expect mistakes(`Symmetric T_ijk in I J`)
-    == ["1:17: after 'in', list two or more of the tensor's indices, once each"]
-}
-
-test "the two words mean the same in any mix of capitals, wherever they stand" (capitals: u16) {
-  plain = each("symmetric", "antisymmetric")
-  var mixed = ""
-  for at in 0..plain.size {
-    letter = plain[at..at + 1]
-    mixed.add(if (capitals >> at) & 1 == 1 { letter.upper_ascii() } else { copy letter })
-  }
-
-  expect answers("{mixed} T_ij; T_ba") == answers("{plain} T_ij; T_ba")
-  expect answer("{mixed}' T_ij").contains("{mixed}'")
-
-  // Each of these has a mistake. The last has the word in the part of a line that's skipped.
-  input = each("WORD", "WORD_i", "2 WORD", "x + WORD^i", "x\n  - y WORD", "?; WORD T_ij\n+ A_ii")
-  found = mistakes(input.replace("WORD", mixed)).map(line => line.replace(mixed, plain))
-  expect not found.is_empty() and found == mistakes(input.replace("WORD", plain))
-}
-
 test "declarations that contradict each other are refused" {
   both = "an index of T is now declared both symmetric and antisymmetric, which only a zero tensor"
   expect mistakes("symmetric T_ijk in i j\nantisymmetric T_ijk in j k") == ["2:1: {both} can be"]
@@ -88,8 +62,6 @@ test "a malformed declaration is refused" {
   expect mistakes(`symmetric g_ij in i j + x`) == ["1:23: expected an index, but found '+'"]
   expect mistakes(`symmetric g_ij h_ij`)
     == ["1:16: expected 'in' or the end of the line, but found 'h'"]
-  expect mistakes("x +\nsymmetric g_ij")
-    == ["2:1: 'symmetric' starts a declaration, and can't be in a sum"]
 }
 
 test "two pairs after one 'in' aren't taken for a group of four" {

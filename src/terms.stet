@@ -35,6 +35,8 @@ pub fn Index.partner(self) -> Index {
   Index { height: if @height == :up { :down } else { :up }, label: @label }
 }
 
+pub fn Factor.labels(self) -> List<Label> { @indices.map(index => index.label) }
+
 pub fn Factor.letters(self) -> List<Letter> { @indices.filter_map(index => index.letter()) }
 
 pub fn Factor.is_one_up_one_down(self) -> Bool {
