@@ -1,6 +1,7 @@
 // The words that start a declaration or a definition. They may be written in any mix of capitals.
 import scan { Scanner }
 
+// What a word is made of, where a keyword may stand.
 pub const word_bytes = ascii_set_where(byte => byte.is_letter() or byte.is_digit() or byte == '\'')
 
 // `refusal` says why a tensor can't have the word as its name. A sum or a definition can't use any

@@ -1,8 +1,9 @@
-// Reads a whole input, whose statements end at a semicolon or at the end of a line, unless a sum
-// goes on below. Its lines end with LF, as decoding.stet leaves them.
+// The grammar of statements: sums, declarations and definitions. layout.stet finds where each one
+// starts, and tokens.stet reads its numbers and tensors.
 import scan { Scanner }
 import ./fractions { Fraction }
-import ./keywords { Keyword }
+import ./keywords
+import ./layout { Opening, continue_sum, is_at_statement_end, skip_blank_lines }
 import ./mistakes { Mistake }
 import ./symmetries { Declaration, Group, Symmetry }
 import ./terms { Factor, Label, Term }
@@ -27,119 +28,19 @@ pub data Document {
   mistakes: List<Mistake> = [],
 }
 
-// What a line that starts with a sign is directly below, and so could be meant to continue.
-type Above = nothing | sum | definition
-
-// After a mistake, this goes on further down, so that one run can report them all.
 pub fn parse(text: Str) -> Document {
-  var input = scan.new(text), document = Document {}
-  var start: Size = 0, indent = indent_of(text), above = Above.nothing
-  loop {
-    skip_blank_lines(edit input)
-    if input.is_at_end() { return document }
-    if input.eat(";") { continue }
-
-    // This looks back only to the last statement, since one line may have very many.
-    if input.text_since(start).cut_last('\n') is (_, some(line)) { indent = indent_of(line) }
-    start = input.offset()
-    read_statement(edit input, edit document, indent, above) catch mistake {
-      document.mistakes.push(mistake)
-      skip_after_mistake(edit input, start, indent)
-    }
-
-    above = above_next_line(input, start)
-  }
+  var document = Document {}
+  found = layout.each_statement(
+    text,
+    (edit input, opening) => read_statement(edit input, opening, edit document),
+  )
+  document.mistakes = found
+  document
 }
 
-// The input is at the end of what was read or skipped since `start`.
-fn above_next_line(input: Scanner, start: Size) -> Above {
-  text = input.text_since(start)
-  if indent_of_sign_below(input) is none or not ends_in_sum(text) { return :nothing }
-  if ends_in_definition(text) { :definition } else { :sum }
-}
-
-// Skips the rest of the line, and the lines that continue a sum on it.
-fn skip_after_mistake(edit input: Scanner, start: Size, indent: Size) {
-  _ = input.eat_until('\n')
-  while ends_in_sum(input.text_since(start)) and continue_sum(edit input, indent) {
-    _ = input.eat_until('\n')
-  }
-}
-
-// Returns false if the last line ends with a semicolon or a declaration. It may have mistakes.
-fn ends_in_sum(text: Str) -> Bool {
-  word = last_opening_word(after_last(text, '\n')) else return false
-  keywords.named(word) is none | some(:define)
-}
-
-// The last statement starts on the last line that has a semicolon, or else on the first line.
-fn ends_in_definition(text: Str) -> Bool {
-  lines = text.lines()
-  start = lines.find_last_where(line => without_comment(line).has(';')) else 0
-  last_opening_word(lines[start]) is some(word) and keywords.named(word) == :define
-}
-
-// Returns the word that starts the line's last statement, or none if that statement is empty.
-fn last_opening_word(line: Str) -> Str? {
-  var statement = scan.new(after_last(without_comment(line), ';'))
-  tokens.skip_spaces(edit statement)
-  if statement.is_at_end() { none } else { statement.eat_while(keywords.word_bytes) }
-}
-
-fn without_comment(line: Str) -> Str { line.cut('#').0 }
-
-fn after_last(text: Str, separator: Ascii) -> Str { text.cut_last(separator).1 else text }
-
-fn indent_of(line: Str) -> Size { line.bytes.skip(0, tokens.spaces) }
-
-// Returns none unless the input is at the end of a line, and the next line that isn't just a
-// comment starts with a sign.
-fn indent_of_sign_below(input: Scanner) -> Size? {
-  var ahead = copy input
-  while ahead.eat("\n") {
-    indent = ahead.eat_while(tokens.spaces).size
-    if ahead.peek() is some('+' | '-') { return indent }
-    if not ahead.eat("#") { break }
-    _ = ahead.eat_until('\n')
-  }
-
-  none
-}
-
-// Moves to the sign below, if it continues a sum that began on a line with this indent.
-fn continue_sum(edit input: Scanner, indent: Size) -> Bool {
-  continues = indent_of_sign_below(input) is some(below) and below > indent
-  if continues { skip_blank_lines(edit input) }
-  continues
-}
-
-fn skip_blank_lines(edit input: Scanner) {
-  tokens.skip_spaces(edit input)
-  while input.eat("\n") { tokens.skip_spaces(edit input) }
-}
-
-fn is_at_statement_end(input: Scanner) -> Bool { input.peek() is none | some('\n' | ';') }
-
-// `indent` is that of the line on which the statement starts.
-fn read_statement(edit input: Scanner, edit document: Document, indent: Size, above: Above) {
-  offset = input.offset()
-  if above != :nothing and input.peek() == '+' {
-    fail Mistake {
-      offset,
-      message: "to continue the sum above, indent this line further than that sum's first line",
-    }
-  }
-
-  // Below an ordinary sum, a minus does start a new one, so that a list of answers reads back.
-  if above == :definition and input.peek() == '-' {
-    fail Mistake {
-      offset,
-      message: "to continue the definition above, indent this line further than its first line, or "
-        + "put a blank line above to start a new sum",
-    }
-  }
-
-  match keywords.eat(edit input) {
+fn read_statement(edit input: Scanner, opening: Opening, edit document: Document) {
+  Opening { offset, indent, keyword } = opening
+  match keyword {
     none => document.sums.push(read_outer_sum(edit input, indent))
     some(:define) => read_definition(edit input, edit document.definitions, offset, indent)
     some(:symmetric) => document.declarations.push(read_symmetry(edit input, offset, :symmetric))
