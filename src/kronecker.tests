@@ -38,6 +38,7 @@ test "the delta can't be antisymmetric too" {
       + "can be",
   ]
 
+  expect mistakes("{input}\nkronecker E^i_j")[1].contains("δ is already the kronecker delta")
   expect mistakes(`kronecker δ^i_j; symmetric δ_ij; antisymmetric δ^{ij}_{kl} in k l`) == []
 }
 

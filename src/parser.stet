@@ -15,8 +15,10 @@ const max_nesting = 100
 // number and its tensors, and the sums in its brackets are listed apart.
 pub data WrittenTerm { offset: Size, term: Term, brackets: List<List<WrittenTerm>> }
 
-// `is_delta` says that the tensor is declared to be the Kronecker delta, as well as symmetric.
-pub data WrittenDeclaration { offset: Size, declaration: Declaration, is_delta: Bool = false }
+// A declaration gives a tensor a symmetry, or names the Kronecker delta.
+pub type Declared = symmetry(Declaration) | delta(name: Text)
+
+pub data WrittenDeclaration { offset: Size, declared: Declared }
 
 // `sum` is none if the statement has a mistake in its notation.
 pub data WrittenDefinition { offset: Size, tensor: Factor, sum: List<WrittenTerm>? }
@@ -40,16 +42,17 @@ pub fn parse(text: Str) -> Document {
 
 fn read_statement(edit input: Scanner, opening: Opening, edit document: Document) {
   Opening { offset, indent, keyword } = opening
-  match keyword {
-    none => document.sums.push(read_outer_sum(edit input, indent))
-    some(:define) => read_definition(edit input, edit document.definitions, offset, indent)
-    some(:symmetric) => document.declarations.push(read_symmetry(edit input, offset, :symmetric))
-    some(:antisymmetric) =>
-      document.declarations.push(read_symmetry(edit input, offset, :antisymmetric))
-    some(:kronecker) => document.declarations.push(read_delta(edit input, offset) catch mistake {
+  declared = match keyword {
+    none => return document.sums.push(read_outer_sum(edit input, indent))
+    some(:define) => return read_definition(edit input, edit document.definitions, offset, indent)
+    some(:symmetric) => read_symmetry(edit input, :symmetric)
+    some(:antisymmetric) => read_symmetry(edit input, :antisymmetric)
+    some(:kronecker) => read_delta(edit input) catch mistake {
       fail Mistake { ..mistake, message: "in a kronecker declaration, {mistake.message}" }
-    })
+    }
   }
+
+  document.declarations.push(WrittenDeclaration { offset, declared })
 }
 
 // Reads what follows the keyword, such as "v_i = g_{ij} v^j". The definition is listed even if its
@@ -78,7 +81,7 @@ fn read_definition(
 }
 
 // Reads what follows the keyword, such as "F_{ij}" or "R_{ijkl} in k l".
-fn read_symmetry(edit input: Scanner, start: Size, symmetry: Symmetry) -> WrittenDeclaration {
+fn read_symmetry(edit input: Scanner, symmetry: Symmetry) -> Declared {
   tensor = read_declared_tensor(
     edit input,
     each => each.indices.size >= 2,
@@ -90,17 +93,11 @@ fn read_symmetry(edit input: Scanner, start: Size, symmetry: Symmetry) -> Writte
   slots = if has_choice { read_chosen_slots(edit input, labels) } else { every_slot(labels) }
 
   // allow(slow-guard): it looks at each slot once, as reading them did.
-  declaration = Declaration {
-    name: tensor.name,
-    rank: labels.size,
-    group: Group { symmetry, slots },
-  }
-
-  WrittenDeclaration { offset: start, declaration }
+  :symmetry(Declaration { name: tensor.name, rank: labels.size, group: Group { symmetry, slots } })
 }
 
 // Reads what follows the keyword, such as "δ^i_j".
-fn read_delta(edit input: Scanner, start: Size) -> WrittenDeclaration {
+fn read_delta(edit input: Scanner) -> Declared {
   tensor = read_declared_tensor(
     edit input,
     each => each.is_one_up_one_down(),
@@ -108,13 +105,7 @@ fn read_delta(edit input: Scanner, start: Size) -> WrittenDeclaration {
   )
 
   if not is_at_statement_end(input) { fail tokens.unexpected(input, "the end of the line") }
-  declaration = Declaration {
-    name: tensor.name,
-    rank: 2,
-    group: Group { symmetry: :symmetric, slots: [0, 1] },
-  }
-
-  WrittenDeclaration { offset: start, declaration, is_delta: true }
+  :delta(tensor.name)
 }
 
 // Reads the tensor that a declaration is about, and the spaces around it. Its indices have to be

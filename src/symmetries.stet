@@ -15,7 +15,10 @@ pub data Declaration { name: Text, rank: Size, group: Group }
   where not group.slots.is_empty() and group.slots.all(slot => slot < rank)
 
 // A slot would be in both a symmetric and an antisymmetric group, which only a zero tensor allows.
-pub type Contradiction {}
+pub data Contradiction { name: Text }
+
+// Only one name can be the Kronecker delta, and `first` already is.
+pub data SecondDelta { first: Text }
 
 pub spec fn Group.overlaps(self, other: Group) -> Bool {
   any slot in @slots { other.slots.has(slot) }
@@ -59,7 +62,10 @@ pub spec fn is_merged(after: [Group], before: [Group], added: Group) -> Bool {
   }
 }
 
-pub type Symmetries { groups: Map<(Text, Size), List<Group>>, pub delta_name: Text? = none }
+pub type Symmetries {
+  groups: Map<(Text, Size), List<Group>>,
+  pub readonly delta_name: Text? = none,
+}
   claim every (_, rank), groups in @groups { are_valid(groups, rank) }
 
 pub spec fn Symmetries.declared(self, name: Text, rank: Size) -> [Group] {
@@ -98,7 +104,9 @@ pub fn Symmetries.declare(edit self, declaration: Declaration) {
     overlapping.has(group) == (before.has(group) and group.overlaps(added))
   }
 
-  if overlapping.any(group => group.symmetry != symmetry) { fail Contradiction {} }
+  if overlapping.any(group => group.symmetry != symmetry) {
+    fail Contradiction { name: declaration.name }
+  }
 
   merged = Group { symmetry, slots: all_slots(slots, overlapping) }
   prove every slot: Size { merged.slots.has(slot) == is_joined(slot, added, before) }
@@ -122,6 +130,15 @@ fn all_slots(slots: [Size], groups: [Group]) -> List<Size> {
   all.sort()
   all.dedup()
   all
+}
+
+// Makes a name the Kronecker delta, which is symmetric. It stays the delta even if that's a
+// contradiction, so that a second name is still refused.
+pub fn Symmetries.declare_delta(edit self, name: Text) {
+  if @delta_name is some(first) and first != name { fail SecondDelta { first } }
+
+  @delta_name = name
+  @declare(Declaration { name, rank: 2, group: Group { symmetry: :symmetric, slots: [0, 1] } })
 }
 
 // With both indices at one height, the delta's name is that of an ordinary tensor.

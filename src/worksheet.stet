@@ -7,7 +7,7 @@ import ./mistakes { Mistake, Mistakes }
 import ./parser { WrittenDeclaration }
 import ./printing
 import ./sums { Sum }
-import ./symmetries { Symmetries }
+import ./symmetries { Contradiction, SecondDelta, Symmetries }
 import ./terms { Term }
 
 // An input that has no mistakes. If it has a space, its sums are spelled out in that.
@@ -59,22 +59,18 @@ fn component_line(free: Values, component: [Term]) -> Text {
 }
 
 fn declare(edit symmetries: Symmetries, written: WrittenDeclaration) {
-  if written.is_delta {
-    if symmetries.delta_name is some(first) and first != written.declaration.name {
-      fail Mistake {
-        offset: written.offset,
-        message: "{first} is already the kronecker delta, and only one name can be",
-      }
+  {
+    match written.declared {
+      :symmetry(declaration) => symmetries.declare(declaration)
+      :delta(name) => symmetries.declare_delta(name)
+    }
+  } catch refusal {
+    message = match refusal {
+      SecondDelta { first } => "{first} is already the kronecker delta, and only one name can be"
+      Contradiction { name } => "an index of {name} is now declared both symmetric and "
+        + "antisymmetric, which only a zero tensor can be"
     }
 
-    symmetries.delta_name = written.declaration.name
-  }
-
-  symmetries.declare(written.declaration) catch _ {
-    fail Mistake {
-      offset: written.offset,
-      message: "an index of {written.declaration.name} is now declared both symmetric and "
-        + "antisymmetric, which only a zero tensor can be",
-    }
+    fail Mistake { offset: written.offset, message }
   }
 }
