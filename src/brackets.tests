@@ -1,6 +1,6 @@
 // Tests how brackets are read, checked and multiplied out.
-import ./expansion { Space }
 import ./helpers { answer, answers, mistakes }
+import ./spaces { Space }
 
 test "brackets are multiplied out and tidied" {
   input = """

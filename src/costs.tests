@@ -2,9 +2,9 @@
 // find the right answer in little time or memory.
 import random { Rng }
 import tasks
-import ./expansion { Space }
 import ./helpers { answer, answers }
 import ./samples
+import ./spaces { Space }
 
 fn letter(number: Size) -> Text { "q" + "'".repeat(number) }
 

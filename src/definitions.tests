@@ -1,5 +1,5 @@
-import ./expansion { Space }
 import ./helpers { answer, answers, mistakes }
+import ./spaces { Space }
 
 test "definitions are put in, and may use each other" {
   input = """

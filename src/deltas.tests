@@ -1,5 +1,5 @@
-import ./expansion { Space }
 import ./helpers { answer, answers, mistakes }
+import ./spaces { Space }
 
 const declared = "kronecker δ^i_j\n"
 

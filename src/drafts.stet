@@ -1,12 +1,12 @@
 // Checks an input's definitions, and works out the ones that are needed.
 import graph { Graph }
 import ./definitions { Definition, Definitions }
-import ./expansion { Space }
 import ./flattening
 import ./greek
 import ./mistakes { Mistake }
 import ./parser { WrittenDefinition, WrittenTerm }
 import ./printing
+import ./spaces { Space }
 import ./sums { Sum }
 import ./swaps
 import ./symmetries { Symmetries }

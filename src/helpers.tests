@@ -1,5 +1,5 @@
 // Runs an input through the whole program, apart from its files and streams.
-import ./expansion { Space }
+import ./spaces { Space }
 import ./worksheet { Worksheet }
 
 pub fn answers(input: Str, space: Space? = none) -> List<Text> {

@@ -5,7 +5,7 @@
 import cli
 import io
 import ./decoding
-import ./expansion { Dimension, Space }
+import ./spaces { Dimension, Space }
 import ./worksheet { Worksheet }
 
 // Checks and tidies sums in Einstein index notation.

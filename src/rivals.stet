@@ -1,5 +1,5 @@
 // Gives numbers to the letters of antisymmetric tensors, and skips the choices that make one zero.
-import ./expansion { Space, Values }
+import ./spaces { Space, Values }
 import ./symmetries { Symmetries }
 import ./terms { Component, Factor, Height, Label, Letter }
 

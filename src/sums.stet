@@ -1,10 +1,10 @@
 // Checks a sum as it was written, and says where its mistake is.
 import ./checking { CheckedSum, Problem }
-import ./expansion { Space }
 import ./greek
 import ./mistakes { Mistake }
 import ./parser { WrittenTerm }
 import ./printing
+import ./spaces { Space }
 import ./terms { Factor, Index, Term }
 
 // A sum that follows the rules, as do the sums in its brackets.

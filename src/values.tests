@@ -1,9 +1,9 @@
 // Gives each component of each tensor a number, and checks that no answer changes a sum's value.
 import random { Rng }
-import ./expansion { Space }
 import ./helpers
 import ./parser
 import ./samples { Mark, Supply, Tensor }
+import ./spaces { Space }
 import ./terms { Label }
 
 // A coefficient is a whole number of sixths, so that the model needs no fractions.

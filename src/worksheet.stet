@@ -1,11 +1,12 @@
 // Takes an input from its text to the lines that are printed for it.
 import ./definitions { Definitions }
 import ./drafts { Drafts }
-import ./expansion { Space, Values }
 import ./flattening
 import ./mistakes { Mistake, Mistakes }
 import ./parser { WrittenDeclaration }
 import ./printing
+import ./spaces { Space, Values }
+import ./spelling_out
 import ./sums { Sum }
 import ./symmetries { Contradiction, SecondDelta, Symmetries }
 import ./terms { Term }
@@ -46,7 +47,8 @@ pub fn Worksheet.write_answers<E>(self, write_line: fn(Str) fails E) {
     if @space is some(space) and not tidied.is_empty() {
       free = sum.outline.free.filter_map(index => index.letter()).sorted()
       space.each_choice(free, values => {
-        write_line(component_line(values, space.spell_out(tidied, values, @symmetries)))
+        component = spelling_out.component(tidied, values, space, @symmetries)
+        write_line(component_line(values, component))
       })
     }
   }
