@@ -1,37 +1,47 @@
 // Chooses which of a product's sums to multiply by next.
 //
 // Terms can't combine while they differ at an index that's still waiting for its partner. So it
-// pays to finish one stretch of a product before starting on another, whatever order it's written
-// in. Plain tensors only pass a stretch on, as g does from one p to the other in g_{ab} p^a p^b.
+// pays to keep few such indices open, whatever order the product is written in.
 import ./checking
 import ./multiplying { Operand }
 import ./ordering
 import ./symmetries { Symmetries }
 import ./terms { Letter, Term }
 
-// Each link lists the open letters of some plain tensors that are summed with each other. `reached`
-// has the letters of the sums that have been taken, and of the links that those touch.
-pub type Agenda { waiting: List<Operand>, links: List<List<Letter>>, reached: Set<Letter> }
+// The tensors outside the sums are multiplied first, and fall into pieces. A piece carries an open
+// index on from one sum to another, as g does from one p to the other in g_{ab} p^a p^b.
+//
+// `piece_letters` has the free letters of each piece that has two or more. `reached` has the
+// letters of the sums that have been taken, and of the pieces that those touch.
+pub type Agenda { waiting: List<Operand>, piece_letters: List<List<Letter>>, reached: Set<Letter> }
 
 // `plain` is the product of the operands that have just one term.
 pub fn Agenda.new(take waiting: List<Operand>, plain: Term, symmetries: Symmetries) -> Agenda {
-  var links = List<List<Letter>>()
+  var piece_letters = List<List<Letter>>()
 
-  // Links have no say in the first choice, or in the last.
+  // Pieces have no say in the first choice, or in the last.
   if waiting.size > 2 {
     for piece in ordering.split_into_pieces(plain.factors, symmetries) {
       open = checking.free_indices(piece.flat_map(factor => factor.indices))
-      if open.size > 1 { links.push(open.filter_map(index => index.letter())) }
+      if open.size > 1 { piece_letters.push(open.filter_map(index => index.letter())) }
     }
   }
 
-  Agenda { waiting, links, reached: Set() }
+  Agenda { waiting, piece_letters, reached: Set() }
 }
 
 pub fn Agenda.is_done(self) -> Bool { @waiting.is_empty() }
 
-// Takes the sum that's summed most with the product so far. Of several, it takes the one that's
-// summed most with what's been reached, and then the first.
+// Takes the sum that closes the most open indices of the product so far.
+//
+// That often ties, since the product has all the pieces from the start: among sixteen copies of
+// g_{ab} p^a p^b, every p closes one index. Taking all the first p's would leave 2^16 terms that
+// can't combine. So the second key prefers the sum that carries on from those already taken, which
+// here is the other p of the same g. Any tie that's left goes to the first.
+//
+// The second key only breaks ties, because it doesn't count the indices that a sum closes on pieces
+// that haven't been reached, and so can pass over one that closes more. Putting it first speeds up
+// some chains of projectors, but slows other products down.
 pub fn Agenda.take_next(edit self, so_far: Operand) -> Operand {
   best = @waiting.find_max_by(
     operand => (
@@ -45,8 +55,8 @@ pub fn Agenda.take_next(edit self, so_far: Operand) -> Operand {
     if label is :letter(letter) { @reached.add(letter) }
   }
 
-  for link in @links {
-    if link.any(letter => @reached.has(letter)) { @reached.extend(link) }
+  for letters in @piece_letters {
+    if letters.any(letter => @reached.has(letter)) { @reached.extend(letters) }
   }
 
   next

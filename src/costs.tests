@@ -14,22 +14,22 @@ fn spelled_out(input: Str, dimension: Int) -> Text {
   lines[lines.size - 1].trim_prefix("  = ")
 }
 
-test "parts that share no letter are spelled out as the product of their answers" (seed: u64) {
+test "pieces that share no letter are spelled out as the product of their answers" (seed: u64) {
   var rng = random.new(seed)
   declarations = samples.declarations_for(has_deltas: true)
   supply = samples.random_supply(edit rng, [1, 2], has_deltas: rng.chance(0.5))
-  var parts = List<Text>()
+  var pieces = List<Text>()
   for _ in 0..2 {
-    parts.push("1" + samples.product_text(edit rng, supply.random_product(edit rng, [], 2)))
+    pieces.push("1" + samples.product_text(edit rng, supply.random_product(edit rng, [], 2)))
   }
 
-  parts.grow_by(rng.between(0, 8), `u^i u_i`)
-  parts.grow_by(rng.between(20, 30), `δ^i_i`)
-  rng.shuffle(edit parts)
+  pieces.grow_by(rng.between(0, 8), `u^i u_i`)
+  pieces.grow_by(rng.between(20, 30), `δ^i_i`)
+  rng.shuffle(edit pieces)
 
-  written = parts.map(part => "({part})").join("")
-  part_by_part = parts.map(part => "({spelled_out(declarations + part, 2)})").join("")
-  expect spelled_out(declarations + written, 2) == answer(declarations + part_by_part)
+  written = pieces.map(piece => "({piece})").join("")
+  one_by_one = pieces.map(piece => "({spelled_out(declarations + piece, 2)})").join("")
+  expect spelled_out(declarations + written, 2) == answer(declarations + one_by_one)
 }
 
 // An antisymmetric tensor with a number in all but a few slots. Its letters can only take the

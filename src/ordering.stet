@@ -97,7 +97,7 @@ fn sorted_order(take factor: Factor, symmetries: Symmetries) -> FactorOrder {
   factor.order()
 }
 
-// Groups the factors that are joined by summed indices.
+// Groups the factors that are joined by summed indices. Each such group is called a piece.
 pub fn split_into_pieces(factors: [Factor], symmetries: Symmetries) -> List<List<Factor>> {
   claim is_permutation(result.flat_map(piece => piece), factors)
 

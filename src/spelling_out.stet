@@ -1,4 +1,4 @@
-// Spells out a sum's components for one dimension.
+// Spells out a sum's components, by giving each summed index every number of a space.
 import ./forms
 import ./fractions { Fraction }
 import ./multiplying
@@ -11,8 +11,12 @@ import ./terms { Factor, Letter, Term }
 import ./tidying
 import ./totals { Total }
 
-// A term with no more choices of numbers than this is quicker to spell out whole than in parts.
+// A term with no more choices of numbers than this is quicker to spell out whole than in pieces.
 const few_choices = 16
+
+// A piece is some factors that are summed with each other, and with nothing else. `constant` has
+// the rest of the term, which is its coefficient and the factors with no letters.
+data SplitTerm { constant: Term, pieces: List<Term> }
 
 // Returns one component of a sum, given a value for each of its free indices.
 pub fn component(sum: [Term], free: Values, space: Space, symmetries: Symmetries) -> List<Term> {
@@ -25,57 +29,66 @@ pub fn component(sum: [Term], free: Values, space: Space, symmetries: Symmetries
   total.into_terms()
 }
 
-// Adds a term whose letters are all summed. Parts that share no letter are spelled out one by one,
-// so that their numbers of choices add up, where they would otherwise multiply.
+// Adds a term whose letters are all summed. Its pieces are spelled out one by one, so that their
+// numbers of choices add up, where they would otherwise multiply.
 fn add_term(edit total: Total, term: Term, space: Space, symmetries: Symmetries) {
   summed = summed_letters(term, symmetries)
   has_few = space.size().checked_pow(summed.size) is some(choices) and choices <= few_choices
-  if not has_few and split_into_parts(term, symmetries) is some(parts) {
-    add_parts(edit total, parts, space, symmetries)
-  } else {
-    add_choices(edit total, term, summed, space, symmetries)
+  if not has_few {
+    split = split_term(term, symmetries)
+    if split.pieces.size > 1 {
+      return add_piece_by_piece(edit total, split, space, symmetries)
+    }
   }
+
+  add_choices(edit total, term, summed, space, symmetries)
 }
 
 fn summed_letters(term: Term, symmetries: Symmetries) -> List<Letter> {
   forms.contractions(term.factors, symmetries).map(contraction => contraction.letter)
 }
 
-// The first part has the coefficient and the factors with no letters, and the rest follow from
-// small to large. Returns none if all the letters are in one part.
-fn split_into_parts(term: Term, symmetries: Symmetries) -> List<Term>? {
-  var parts: List<Term> = [Term { coefficient: term.coefficient, factors: [] }]
+// Lists the pieces from small to large.
+fn split_term(term: Term, symmetries: Symmetries) -> SplitTerm {
+  var constant = Term { coefficient: term.coefficient, factors: [] }, pieces = List<Term>()
   for factors in ordering.split_into_pieces(term.factors, symmetries) {
     if factors[0].letters().is_empty() {
-      parts[0].factors.extend(factors)
+      constant.factors.extend(factors)
     } else {
-      parts.push(Term { coefficient: Fraction.whole(1), factors })
+      pieces.push(Term { coefficient: Fraction.whole(1), factors })
     }
   }
 
-  parts[1..].sort_by(part => part.indices().size)
-  if parts.size > 2 { parts } else { none }
+  pieces.sort_by(piece => piece.indices().size)
+  SplitTerm { constant, pieces }
 }
 
-fn add_parts(edit total: Total, parts: [Term], space: Space, symmetries: Symmetries) {
-  // If one part is zero, that's found before any of them are multiplied.
-  var sums = List<List<Term>>()
-  for part in parts {
-    var part_total = Total.new()
-    add_choices(edit part_total, part, summed_letters(part, symmetries), space, symmetries)
-    sum = part_total.into_terms()
+fn add_piece_by_piece(edit total: Total, split: SplitTerm, space: Space, symmetries: Symmetries) {
+  require split.pieces.size > 0
+
+  // If the constant or a piece is zero, that's found before anything is multiplied.
+  var products = sum_of_choices(split.constant, space, symmetries), sums = List<List<Term>>()
+  if products.is_empty() { return }
+  for piece in split.pieces {
+    sum = sum_of_choices(piece, space, symmetries)
     if sum.is_empty() { return }
     sums.push(sum)
   }
 
-  var products = sums[0]
-  for sum in sums[1..sums.size - 1] {
+  // The last products go straight into `total`, or they'd be combined twice.
+  for sum in sums[..sums.size - 1] {
     var so_far = Total.new()
     add_products(edit so_far, products, sum)
     products = so_far.into_terms()
   }
 
   add_products(edit total, products, sums[sums.size - 1])
+}
+
+fn sum_of_choices(term: Term, space: Space, symmetries: Symmetries) -> List<Term> {
+  var total = Total.new()
+  add_choices(edit total, term, summed_letters(term, symmetries), space, symmetries)
+  total.into_terms()
 }
 
 // These terms are tidied and have no letters, so a product of two only has to be sorted.

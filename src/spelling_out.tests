@@ -46,7 +46,7 @@ test "the trace of the delta stays in the tidied line, and is the dimension belo
   expect answers(input, Space.new(10, false)) == [tidied[0], `  = 100000000`, tidied[1], `  = 0`]
 }
 
-test "the parts of a term keep its sign, its coefficient and its free indices" {
+test "the pieces of a term keep its sign, its coefficient and its free indices" {
   input = `kronecker δ^i_j; antisymmetric F_ij; 1/32 x F_ij A^a_a ` + `(δ^a_a)`.repeat(4)
   expect answers(input, plane)[1..] == [
     `  i=1 j=1: 0`,
@@ -73,7 +73,7 @@ test "an antisymmetric tensor with a component number is spelled out beside trac
   ]
 }
 
-test "a small part that's zero spares the others" {
+test "a small piece that's zero spares the others" {
   chain = List.filled_by(40, at => "M^i{"'".repeat(at)}_i{"'".repeat((at + 1) % 40)}").join(" ")
   expect answers("antisymmetric e_ijk; {chain} e_abc u^a v^b w^c", plane)[1] == `  = 0`
 }

@@ -1,4 +1,4 @@
-// Reads the pieces of a term: numbers, tensors and their indices.
+// Reads what a term is written with: numbers, tensors and their indices.
 import scan { Scanner }
 import ./fractions { Fraction }
 import ./greek
