@@ -30,7 +30,7 @@ pub fn Agenda.new(take waiting: List<Operand>, plain: Term, symmetries: Symmetri
   Agenda { waiting, piece_letters, reached: Set() }
 }
 
-pub fn Agenda.is_done(self) -> Bool { @waiting.is_empty() }
+pub fn Agenda.size(self) -> Size { @waiting.size }
 
 // Takes the sum that closes the most open indices of the product so far.
 //

@@ -69,27 +69,48 @@ fn operands_at(
 
 // Visits the terms of a product in batches, which aren't tidied.
 //
-// Terms are combined between one operand and the next, or thirty copies of (a + b) would make 2^30
-// of them. More of them combine if the single terms go in first, with their symmetries.
+// The single terms go in first, since their symmetries let more of the later terms combine.
 fn multiply_out(operands: [Operand], symmetries: Symmetries, visit: fn(CheckedSum)) {
-  var products = multiplying.multiply(operands.filter(operand => operand.terms.size <= 1))
-  plain = products.first() else return
-  var agenda = Agenda.new(operands.filter(operand => operand.terms.size > 1), plain, symmetries)
-  if agenda.is_done() { return visit(check_products(products)) }
-
-  while not products.is_empty() {
-    so_far = Operand.bracket(products)
-    next = agenda.take_next(so_far)
-    if agenda.is_done() { return each_batch(so_far, next, visit) }
-
-    var total = Total.new()
-    each_batch(
-      so_far,
-      next,
-      batch => tidying.add_tidied(edit total, batch, symmetries, is_greek: false),
-    )
-    products = total.into_terms()
+  // An operand with no terms is zero, and then so is the product.
+  plain =
+    multiplying.multiply(operands.filter(operand => operand.terms.size <= 1)).pop() else return
+  longer = operands.filter(operand => operand.terms.size > 1)
+  if longer.is_empty() {
+    visit(check_products([plain]))
+  } else {
+    multiply_by_sums(plain, longer, symmetries, visit)
   }
+}
+
+// Terms are combined between one sum and the next, or thirty copies of (a + b) would make 2^30 of
+// them. The last products are only visited: the caller has to tidy them anyway, with its own names
+// and into its own total, so combining them here would do the largest step twice.
+fn multiply_by_sums(
+  take plain: Term,
+  take longer: List<Operand>,
+  symmetries: Symmetries,
+  visit: fn(CheckedSum),
+) {
+  var agenda = Agenda.new(longer, plain, symmetries), so_far = Operand.bracket([plain])
+
+  // Once everything has canceled, the other sums make no difference.
+  while agenda.size() > 1 and not so_far.terms.is_empty() {
+    next = agenda.take_next(so_far)
+    so_far = combined_product(so_far, next, symmetries)
+  }
+
+  last = agenda.take_next(so_far)
+  each_batch(so_far, last, visit)
+}
+
+fn combined_product(take left: Operand, take right: Operand, symmetries: Symmetries) -> Operand {
+  var total = Total.new()
+  each_batch(
+    left,
+    right,
+    batch => tidying.add_tidied(edit total, batch, symmetries, is_greek: false),
+  )
+  Operand.bracket(total.into_terms())
 }
 
 // Multiplies a few terms of `left` at a time, since two long sums can have far more products than
@@ -97,17 +118,14 @@ fn multiply_out(operands: [Operand], symmetries: Symmetries, visit: fn(CheckedSu
 fn each_batch(take left: Operand, take right: Operand, visit: fn(CheckedSum)) {
   var terms = take left.terms
   rows = batch_size.ceil_div(right.terms.size)
+
+  // `multiply` takes a list of operands. This one is made once, and only its left terms are
+  // replaced, since making a list for each batch would copy all of `right` each time.
   var pair = [Operand { terms: [], labels: left.labels }, right]
   while not terms.is_empty() {
     pair[0].terms = terms.split_off(max(terms.size - rows, 0))
     visit(check_products(multiplying.multiply(pair)))
   }
-}
-
-// Tidies what `multiply` has returned, with Latin names.
-pub fn tidy_products(take products: List<Term>, symmetries: Symmetries) -> List<Term> {
-  if products.is_empty() { return [] }
-  tidying.tidy(check_products(products), symmetries, is_greek: false)
 }
 
 fn check_products(take products: List<Term>) -> CheckedSum {

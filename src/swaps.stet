@@ -1,10 +1,11 @@
 // Checks that a definition's sum has the symmetries that are declared for its tensor.
+import ./checking
 import ./definitions { Definition }
-import ./flattening
 import ./multiplying { Operand }
 import ./signs { Sign }
 import ./symmetries { Symmetries, Symmetry }
-import ./terms { Factor, Height, Letter }
+import ./terms { Factor, Height, Letter, Term }
+import ./tidying
 
 pub data Swap { symmetry: Symmetry, first: Letter, second: Letter }
 
@@ -27,11 +28,21 @@ pub fn at_one_height(tensor: Factor, symmetries: Symmetries) -> List<Swap> {
 
 pub fn first_broken(definition: Definition, symmetries: Symmetries) -> Swap? {
   at_one_height(definition.tensor, symmetries).first_where(swap => {
-    var swapped = Operand.bracket(definition.terms)
-    swapped.labels[swap.first] = :letter(swap.second)
-    swapped.labels[swap.second] = :letter(swap.first)
     sign = if swap.symmetry == :symmetric { Sign.plus } else { Sign.minus }
-    flattening.tidy_products(multiplying.multiply([swapped]), symmetries)
-      != definitions.with_sign(definition.terms, sign)
+    swap.applied_to(definition.terms, symmetries) != definitions.with_sign(definition.terms, sign)
   })
+}
+
+// Exchanges two free letters of a tidied sum, and tidies it again.
+fn Swap.applied_to(self, sum: [Term], symmetries: Symmetries) -> List<Term> {
+  if sum.is_empty() { return [] }
+
+  var operand = Operand.bracket(sum)
+  operand.labels[@first] = :letter(@second)
+  operand.labels[@second] = :letter(@first)
+  swapped = checking.check(multiplying.multiply([operand])) catch _ {
+    panic("a swap has broken the index rules")
+  }
+
+  tidying.tidy(swapped, symmetries, is_greek: false)
 }
