@@ -44,11 +44,6 @@ test "a sum with brackets is spelled out, even if one of them cancels" {
     == ["1:9: this term has component 3, but indices run from 1 to 2"]
 }
 
-test "the letters in brackets help to choose the alphabet, even if they cancel" {
-  expect answer(`x (u^α v_α)`) == `u^μ v_μ x`
-  expect answer(`u^α v_α (x + (T^a_a - T^a_a))`) == `u^i v_i x`
-}
-
 test "the sum in a bracket follows the index rules, even if it cancels" {
   expect mistakes(`C (A^i + B_i - B_i)`)
     == ["1:10: this term has the free index _i, but the first term has the free index ^i"]

@@ -1,13 +1,14 @@
 // Which definition covers a use of a tensor, and what replaces that use.
 import ./multiplying { Operand }
+import ./renaming { Alphabet }
 import ./signs { Sign }
 import ./sums { Sum }
 import ./symmetries { Symmetries }
 import ./terms { Factor, Height, Label, Letter, Term }
 
-// A definition that's multiplied out and tidied. `is_greek` says whether all of its letters are,
-// along with those of the definitions that it draws on.
-pub data Definition { tensor: Factor, terms: List<Term>, is_greek: Bool }
+// A definition that's multiplied out and tidied. Its terms have working names, and `alphabet` is
+// its say in the names of an answer that draws on it.
+pub data Definition { tensor: Factor, terms: List<Term>, alphabet: Alphabet }
 
 // A name, and the heights of its indices once those that may swap are sorted. A definition covers
 // the uses that have the same shape as its tensor.
@@ -40,11 +41,6 @@ pub fn Definitions.used_by(self, sum: Sum, symmetries: Symmetries) -> List<Size>
   used.keys()
 }
 
-// Returns whether all the letters of the definitions that a sum draws on are Greek.
-pub fn Definitions.are_greek_for(self, sum: Sum, symmetries: Symmetries) -> Bool {
-  @used_by(sum, symmetries).all(number => @numbered(number).is_greek)
-}
-
 // Returns none if no definition covers this use.
 pub fn Definitions.replacement(self, used: Factor, symmetries: Symmetries) -> Operand? {
   definition = @numbered(try @covering(used, symmetries))
@@ -57,7 +53,7 @@ pub fn Definitions.replacement(self, used: Factor, symmetries: Symmetries) -> Op
   Operand { terms: with_sign(definition.terms, sign), labels }
 }
 
-fn Definitions.numbered(self, number: Size) -> read Definition {
+pub fn Definitions.numbered(self, number: Size) -> read Definition {
   @worked_out.get(number) else panic("a definition is used before it's worked out")
 }
 

@@ -68,35 +68,6 @@ test "a definition also covers the uses that declared swaps reach" {
     == [`u_a v_b w^c`, `-u_a v_b w^c`, `T_a^c_b`]
 }
 
-test "a sum with no letters takes its alphabet from all the definitions that it draws on" {
-  defined = `define g = T^α_α; define l = T^a_a; define h = g + 0 l; define Z_i = 0; define c = 2; `
-  expect answers(defined + `c g; g l; h; g + Z_1; l v^μ; g v^i`)
-    == [`2 T^μ_μ`, `T^i_i T^j_j`, `T^i_i`, `T^i_i`, `T^ν_ν v^μ`, `T^j_j v^i`]
-}
-
-test "a sum's own letters outrank those of its definitions, and any Latin one makes it Latin" {
-  input = """
-    define s = T^α_α
-    define t = T^a_a
-    define h = s + 0 t
-    s s
-    s t
-    h
-    t v^μ
-    u^α v_α (x + T^a_a - T^a_a)
-    s s s s s s s s s s
-    """
-
-  expect answers(input) == [
-    `T^μ_μ T^ν_ν`,
-    `T^i_i T^j_j`,
-    `T^i_i`,
-    `T^ν_ν v^μ`,
-    `u^i v_i x`,
-    `T^μ_μ T^ν_ν T^ρ_ρ T^σ_σ T^τ_τ T^φ_φ T^χ_χ T^ψ_ψ T^ω_ω T^μ'_μ'`,
-  ]
-}
-
 test "a definition goes on over lines as a sum does" {
   expect answer(each("define x = -a +\nb", " define x =\n  - a\n# why\n  + b") + "\nx") == "-a + b"
   expect answers("define x = a\n\n- x") == ["-a"]

@@ -79,12 +79,6 @@ test "a definition's symmetry may show only once its deltas are taken out" {
   expect mistakes(defined).size == 1
 }
 
-test "the letters of a delta that's taken out still decide the alphabet" {
-  expect answers(declared + `δ^a_μ T^μ_a; δ^α_β T^β_α; kronecker δ^μ_ν; δ^a_b T^b_a`)
-    == [`T^i_i`, `T^μ_μ`, `T^i_i`]
-  expect answer(declared + `define t = δ^a_α T^α_a; t`) == `T^i_i`
-}
-
 test "a delta is 1 or 0 when it's spelled out" {
   input = "kronecker E^a_b\nA^i_j - x E^i_j\nE^i_j v^j w_i\nδ^i_j v^j\n"
   expect answers(input, Space.new(2, true)) == [

@@ -1,11 +1,12 @@
 // Checks an input's definitions, and works out the ones that are needed.
 import graph { Graph }
+import ./alphabets
 import ./definitions { Definition, Definitions }
 import ./flattening
-import ./greek
 import ./mistakes { Mistake }
 import ./parser { WrittenDefinition, WrittenTerm }
 import ./printing
+import ./renaming { working_alphabet }
 import ./spaces { Space }
 import ./sums { Sum }
 import ./swaps
@@ -145,8 +146,9 @@ pub fn Drafts.into_definitions(take self, used_in: [Sum], symmetries: Symmetries
 fn Drafts.work_out(self, number: Size, symmetries: Symmetries) -> Definition {
   tensor = @all[number].tensor
   sum = @all[number].sum else panic("a definition with a mistake is worked out")
-  is_greek = tensor.letters().all(letter => greek.is_letter(letter.base))
-    and sum.is_greek() != false
-    and @definitions.are_greek_for(sum, symmetries)
-  Definition { tensor, terms: flattening.flatten(sum, @definitions, symmetries), is_greek }
+  Definition {
+    tensor,
+    terms: flattening.flatten(sum, @definitions, symmetries, working_alphabet),
+    alphabet: alphabets.for_definition(tensor, sum, @definitions, symmetries),
+  }
 }

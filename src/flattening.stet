@@ -3,6 +3,7 @@ import ./agenda { Agenda }
 import ./checking { CheckedSum }
 import ./definitions { Definitions }
 import ./multiplying { Operand }
+import ./renaming { Alphabet, working_alphabet }
 import ./sums { Sum }
 import ./symmetries { Symmetries }
 import ./terms { Term }
@@ -16,14 +17,14 @@ pub fn flatten(
   sum: Sum,
   definitions: Definitions,
   symmetries: Symmetries,
-  is_greek: Bool = false,
+  alphabet: Alphabet,
 ) -> List<Term> {
   // The answer follows the index rules, and has the free indices of what was written.
   claim every term in result { sum.outline.admits(term.factors) }
 
   if sum.brackets.all(inner => inner.is_empty())
       and definitions.used_by(sum, symmetries).is_empty() {
-    return tidying.tidy(sum.outline, symmetries, is_greek)
+    return tidying.tidy(sum.outline, symmetries, alphabet)
   }
 
   var total = Total.new()
@@ -35,7 +36,7 @@ pub fn flatten(
       invariant every added in total.added { sum.outline.admits(added.factors) }
 
       if batch.free != sum.outline.free { panic("multiplying out has changed the free indices") }
-      tidying.add_tidied(edit total, batch, symmetries, is_greek)
+      tidying.add_tidied(edit total, batch, symmetries, alphabet)
     })
   }
 
@@ -61,7 +62,7 @@ fn operands_at(
 
   operands.push(Operand.bracket([rest]))
   for bracket in sum.brackets[position] {
-    operands.push(Operand.bracket(flatten(bracket, definitions, symmetries)))
+    operands.push(Operand.bracket(flatten(bracket, definitions, symmetries, working_alphabet)))
   }
 
   operands
@@ -108,7 +109,7 @@ fn combined_product(take left: Operand, take right: Operand, symmetries: Symmetr
   each_batch(
     left,
     right,
-    batch => tidying.add_tidied(edit total, batch, symmetries, is_greek: false),
+    batch => tidying.add_tidied(edit total, batch, symmetries, working_alphabet),
   )
   Operand.bracket(total.into_terms())
 }

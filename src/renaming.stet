@@ -2,12 +2,19 @@
 import ./checking { CheckedSum }
 import ./terms { Index, Letter }
 
+// alphabets.stet chooses one for each answer.
+pub type Alphabet = latin | greek
+
+// This is for terms whose summed indices are never printed, since they'll be renamed again or there
+// are none. Either alphabet would do, so long as terms that are compared have the same one.
+pub const working_alphabet = Alphabet.latin
+
 // Each is in alphabetical order, so that names are handed out in the order that they're sorted in.
 const latin_names: List<Char> = "ijklmnpqrstuvwxyz".char_list()
 const greek_names: List<Char> = "μνρστφχψω".char_list()
 
 // What one sum's summed indices may be called.
-pub data Names { free: Set<Letter>, is_greek: Bool }
+pub data Names { free: Set<Letter>, alphabet: Alphabet }
 
 // None of these indices' free letters will be handed out, or renamed.
 pub spec fn Names.protect(self, indices: [Index]) -> Bool {
@@ -16,18 +23,18 @@ pub spec fn Names.protect(self, indices: [Index]) -> Bool {
   }
 }
 
-pub fn Names.for_sum(sum: CheckedSum, is_greek: Bool) -> Names {
+pub fn Names.for_sum(sum: CheckedSum, alphabet: Alphabet) -> Names {
   claim every letter: Letter {
     result.free.has(letter) == any index in sum.free { index.letter() == letter }
   }
 
-  Names { free: Set.of(sum.free.filter_map(index => index.letter())), is_greek }
+  Names { free: Set.of(sum.free.filter_map(index => index.letter())), alphabet }
 }
 
 // When the alphabet runs out, it starts again with one more prime.
 fn Names.candidate(self, position: Size) -> Letter {
-  alphabet = if @is_greek { greek_names[..] } else { latin_names[..] }
-  Letter { primes: position / alphabet.size, base: alphabet[position % alphabet.size] }
+  bases = if @alphabet == :greek { greek_names[..] } else { latin_names[..] }
+  Letter { primes: position / bases.size, base: bases[position % bases.size] }
 }
 
 // New names for one term's summed indices.

@@ -3,7 +3,7 @@ import ./forms
 import ./fractions { Fraction }
 import ./multiplying
 import ./ordering
-import ./renaming { Names }
+import ./renaming { Names, working_alphabet }
 import ./rivals { Rivals }
 import ./spaces { Space, Values }
 import ./symmetries { Symmetries }
@@ -111,7 +111,7 @@ fn add_choices(
   space: Space,
   symmetries: Symmetries,
 ) {
-  no_names = Names { free: Set(), is_greek: false }
+  no_names = Names { free: Set(), alphabet: working_alphabet }
   rivals = Rivals.among(term.factors, symmetries)
   others = summed.filter(letter => not rivals.has(letter))
   var product = Term { coefficient: term.coefficient, factors: [] }

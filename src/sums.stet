@@ -1,6 +1,5 @@
 // Checks a sum as it was written, and says where its mistake is.
 import ./checking { CheckedSum, Problem }
-import ./greek
 import ./mistakes { Mistake }
 import ./parser { WrittenTerm }
 import ./printing
@@ -51,19 +50,6 @@ pub fn Sum.each_tensor(self, visit: fn(Factor)) {
     for tensor in @tensors_at(position) { visit(tensor) }
     for bracket in inner { bracket.each_tensor(visit) }
   }
-}
-
-// Returns whether all of the sum's letters are Greek, or none if it has no letters.
-pub fn Sum.is_greek(self) -> Bool? {
-  var is_greek: Bool? = none
-  @each_tensor(tensor => {
-    for index in tensor.indices {
-      letter = index.letter() else continue
-      is_greek = is_greek != false and greek.is_letter(letter.base)
-    }
-  })
-
-  is_greek
 }
 
 fn check_components(written: WrittenTerm, space: Space) {

@@ -2,6 +2,7 @@
 import ./checking
 import ./definitions { Definition }
 import ./multiplying { Operand }
+import ./renaming { working_alphabet }
 import ./signs { Sign }
 import ./symmetries { Symmetries, Symmetry }
 import ./terms { Factor, Height, Letter, Term }
@@ -44,5 +45,5 @@ fn Swap.applied_to(self, sum: [Term], symmetries: Symmetries) -> List<Term> {
     panic("a swap has broken the index rules")
   }
 
-  tidying.tidy(swapped, symmetries, is_greek: false)
+  tidying.tidy(swapped, symmetries, working_alphabet)
 }

@@ -4,7 +4,7 @@ import ./deltas
 import ./forms { Form }
 import ./lists
 import ./ordering
-import ./renaming { Names, Renaming }
+import ./renaming { Alphabet, Names, Renaming }
 import ./symmetries { Symmetries }
 import ./terms { Factor, Index, Term }
 import ./totals { Total, is_combined }
@@ -15,24 +15,24 @@ spec fn standard_terms(sum: [Term], symmetries: Symmetries, names: Names) -> [Te
   if simplify(last, symmetries, names) is some(standard) { others + [standard] } else { others }
 }
 
-pub fn tidy(sum: CheckedSum, symmetries: Symmetries, is_greek: Bool) -> List<Term> {
-  claim is_combined(result, standard_terms(sum.terms, symmetries, Names.for_sum(sum, is_greek)))
+pub fn tidy(sum: CheckedSum, symmetries: Symmetries, alphabet: Alphabet) -> List<Term> {
+  claim is_combined(result, standard_terms(sum.terms, symmetries, Names.for_sum(sum, alphabet)))
 
   // The answer follows the rules too, and has the free indices of what was written.
   claim every term in result { sum.admits(term.factors) }
 
   var total = Total.new()
-  add_tidied(edit total, sum, symmetries, is_greek)
+  add_tidied(edit total, sum, symmetries, alphabet)
   total.into_terms()
 }
 
 // A long sum can be tidied a few terms at a time, by adding them all to one total.
-pub fn add_tidied(edit total: Total, sum: CheckedSum, symmetries: Symmetries, is_greek: Bool) {
+pub fn add_tidied(edit total: Total, sum: CheckedSum, symmetries: Symmetries, alphabet: Alphabet) {
   spec before = old total.added
-  claim total.added == before + standard_terms(sum.terms, symmetries, Names.for_sum(sum, is_greek))
+  claim total.added == before + standard_terms(sum.terms, symmetries, Names.for_sum(sum, alphabet))
   claim every added in total.added[before.size..] { sum.admits(added.factors) }
 
-  names = Names.for_sum(sum, is_greek)
+  names = Names.for_sum(sum, alphabet)
   for term in sum.terms {
     if simplify(term, symmetries, names) is some(standard) { total.add(standard) }
   }

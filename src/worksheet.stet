@@ -1,4 +1,5 @@
 // Takes an input from its text to the lines that are printed for it.
+import ./alphabets
 import ./definitions { Definitions }
 import ./drafts { Drafts }
 import ./flattening
@@ -41,8 +42,8 @@ pub fn Worksheet.read(text: Str, space: Space?) -> Worksheet {
 
 pub fn Worksheet.write_answers<E>(self, write_line: fn(Str) fails E) {
   for sum in @sums {
-    is_greek = sum.is_greek() else @definitions.are_greek_for(sum, @symmetries)
-    tidied = flattening.flatten(sum, @definitions, @symmetries, is_greek)
+    alphabet = alphabets.for_answer(sum, @definitions, @symmetries)
+    tidied = flattening.flatten(sum, @definitions, @symmetries, alphabet)
     write_line(printing.sum_text(tidied))
     if @space is some(space) and not tidied.is_empty() {
       free = sum.outline.free.filter_map(index => index.letter()).sorted()
