@@ -16,7 +16,7 @@ data Shape { name: Text, heights: List<Height> }
 
 // Definitions are numbered in the order that they're written. Only those that are needed get worked
 // out, since a few short ones can stand for more terms than there's memory for.
-pub type Definitions { numbers: Map<Shape, Size>, pub worked_out: Map<Size, Definition> }
+pub type Definitions { numbers: Map<Shape, Size>, worked_out: Map<Size, Definition> }
 
 pub fn Definitions.new() -> Definitions { Definitions { numbers: Map(), worked_out: Map() } }
 
@@ -28,6 +28,12 @@ pub fn Definitions.cover(edit self, tensor: Factor, number: Size, symmetries: Sy
 pub fn Definitions.covering(self, tensor: Factor, symmetries: Symmetries) -> Size? {
   @numbers.get(shape_of(tensor, symmetries))
 }
+
+pub fn Definitions.add(edit self, number: Size, take definition: Definition) {
+  @worked_out[number] = definition
+}
+
+pub fn Definitions.is_worked_out(self, number: Size) -> Bool { @worked_out.has(number) }
 
 // Lists the definitions that cover a sum's own tensors.
 pub fn Definitions.used_by(self, sum: Sum, symmetries: Symmetries) -> List<Size> {

@@ -9,7 +9,7 @@ import ./printing
 import ./renaming { working_alphabet }
 import ./spaces { Space }
 import ./sums { Sum }
-import ./swaps
+import ./swaps { Swap }
 import ./symmetries { Symmetries }
 import ./terms { Factor }
 
@@ -46,7 +46,9 @@ pub fn Drafts.check(
 
   var drafts = Drafts { all, uses, definitions }
   drafts.refuse_circles(edit mistakes)
-  drafts.check_symmetries(symmetries, edit mistakes)
+
+  // A symmetry shows only once the sum is worked out, so that can't wait until it's used.
+  mistakes.append(drafts.work_out(drafts.with_symmetries(symmetries), symmetries))
   drafts
 }
 
@@ -102,53 +104,52 @@ fn Drafts.refuse_circles(edit self, edit mistakes: List<Mistake>) {
   }
 }
 
-// Works out the definitions that have a symmetry to keep, and those that they draw on. One with a
-// mistake is left out, and so is every one that draws on it.
-fn Drafts.check_symmetries(edit self, symmetries: Symmetries, edit mistakes: List<Mistake>) {
-  var needed = List<Int>()
+// Lists the definitions that have a symmetry to keep.
+fn Drafts.with_symmetries(self, symmetries: Symmetries) -> List<Size> {
+  var found = List<Size>()
   for number, draft in @all {
-    if not swaps.at_one_height(draft.tensor, symmetries).is_empty() { needed.push(number) }
+    if not swaps.at_one_height(draft.tensor, symmetries).is_empty() { found.push(number) }
   }
 
-  // allow(slow-guard): it looks at each starting number once, as the search does.
-  for number in @uses.postorder(needed) {
-    is_ready = @uses.successors(number).all(used => @definitions.worked_out.has(used))
-    if @all[number].sum is none or not is_ready { continue }
-
-    definition = @work_out(number, symmetries)
-    if swaps.first_broken(definition, symmetries) is some(swap) {
-      mistakes.push(Mistake {
-        offset: @all[number].offset,
-        message: "this sum isn't {swap.symmetry.name} in {printing.letter_text(swap.first)} and "
-          + "{printing.letter_text(swap.second)}, but a definition has to be symmetric or "
-          + "antisymmetric wherever its tensor is",
-      })
-    } else {
-      @definitions.worked_out[number] = definition
-    }
-  }
+  found
 }
 
 // Works out every definition that these sums draw on. The input mustn't have any mistakes.
 pub fn Drafts.into_definitions(take self, used_in: [Sum], symmetries: Symmetries) -> Definitions {
   needed = used_in.flat_map(sum => @definitions.used_by(sum, symmetries))
-
-  // allow(slow-guard): it looks at each starting number once, as the search does.
-  for number in @uses.postorder(needed.map(number => Int(number))) {
-    if @definitions.worked_out.has(number) { continue }
-    @definitions.worked_out[number] = @work_out(number, symmetries)
-  }
-
+  if not @work_out(needed, symmetries).is_empty() { panic("a broken symmetry wasn't reported") }
   @definitions
 }
 
-// The definitions that this one uses have to be worked out first.
-fn Drafts.work_out(self, number: Size, symmetries: Symmetries) -> Definition {
-  tensor = @all[number].tensor
-  sum = @all[number].sum else panic("a definition with a mistake is worked out")
-  Definition {
-    tensor,
-    terms: flattening.flatten(sum, @definitions, symmetries, working_alphabet),
-    alphabet: alphabets.for_definition(tensor, sum, @definitions, symmetries),
+// Works out these definitions, after those that they draw on, and returns a mistake for each that
+// lacks its tensor's symmetry. One with any mistake is left out, and so is every one that draws on
+// it.
+fn Drafts.work_out(edit self, needed: [Size], symmetries: Symmetries) -> List<Mistake> {
+  var broken = List<Mistake>()
+
+  // allow(slow-guard): it looks at each starting number once, as the search does.
+  for number in @uses.postorder(needed.map(number => Int(number))) {
+    is_ready = @uses.successors(number).all(used => @definitions.is_worked_out(used))
+    if @definitions.is_worked_out(number) or not is_ready { continue }
+
+    Draft { offset, tensor, sum: some(sum) } = @all[number] else continue
+    definition = Definition {
+      tensor,
+      terms: flattening.flatten(sum, @definitions, symmetries, working_alphabet),
+      alphabet: alphabets.for_definition(tensor, sum, @definitions, symmetries),
+    }
+
+    match swaps.first_broken(definition, symmetries) {
+      none => @definitions.add(number, definition)
+      some(swap) => broken.push(Mistake { offset, message: describe_broken(swap) })
+    }
   }
+
+  broken
+}
+
+fn describe_broken(swap: Swap) -> Text {
+  "this sum isn't {swap.symmetry.name} in {printing.letter_text(swap.first)} and "
+    + "{printing.letter_text(swap.second)}, but a definition has to be symmetric or antisymmetric "
+    + "wherever its tensor is"
 }
