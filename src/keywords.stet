@@ -13,7 +13,12 @@ pub table Keyword | is_declarable: Bool | refusal: Str {
   define          | false               | "starts a definition, and can't name a tensor"
 }
 
+const shortest =
+  Keyword.all.map(keyword => keyword.name.size).min() else panic("there are keywords")
+
 pub fn named(word: Str) -> Keyword? {
+  // This is asked of every tensor's name, and most of those are short.
+  if word.size < shortest { return none }
   Keyword.all.first_where(keyword => word.bytes.equals_no_case_ascii(keyword.name))
 }
 
