@@ -147,7 +147,7 @@ fn Student.write_out(edit self, sum: [Summand], names: Map<Text, Text>) -> List<
     marks = summand.tensors.flat_map(tensor => tensor.marks)
       + summand.brackets.flat_map(bracket => bracket.free)
     for mark in marks.filter(mark => is_letter(mark) and mark.is_up and not names.has(mark.name)) {
-      all_names[mark.name] = "q" + "'".repeat(@letters_used)
+      all_names[mark.name] = samples.fresh_name(@letters_used)
       @letters_used += 1
     }
 

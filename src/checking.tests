@@ -1,4 +1,4 @@
-import ./helpers { mistakes }
+import ./helpers { mistake_places, mistakes }
 
 test "terms may differ in their summed indices, and in the order of their free ones" {
   expect mistakes(`A^i_j B^j_k + C_k^i - D^{im}_{mk}`) == []
@@ -23,5 +23,5 @@ test "a term is checked even if it's zero, or would cancel" {
 }
 
 test "mistakes of all kinds are listed in order" {
-  expect mistakes("A^i + x\n?\nA_ii").map(line => copy line[..3]) == ["1:7", "2:1", "3:1"]
+  expect mistake_places("A^i + x\n?\nA_ii") == ["1:7", "2:1", "3:1"]
 }

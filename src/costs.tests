@@ -3,10 +3,8 @@
 import random { Rng }
 import tasks
 import ./helpers { answer, answers }
-import ./samples
+import ./samples { fresh_name, permutations }
 import ./spaces { Space }
-
-fn letter(number: Size) -> Text { "q" + "'".repeat(number) }
 
 // Returns the one component of a sum that has no free indices.
 fn spelled_out(input: Str, dimension: Int) -> Text {
@@ -45,11 +43,6 @@ fn random_epsilon(edit rng: Rng, dimension: Int, take letters: List<Text>) -> Ep
   Epsilon { slots, letters, missing }
 }
 
-fn orders(items: [Text]) -> List<List<Text>> {
-  if items.is_empty() { return [[]] }
-  items.flat_map(last => orders(items.filter(item => item != last)).map(rest => rest + [last]))
-}
-
 // Puts a number in for each letter, which is a word of the text.
 fn with_numbers(text: Str, letters: [Text], numbers: [Text]) -> Text {
   text.words()
@@ -60,7 +53,7 @@ fn with_numbers(text: Str, letters: [Text], numbers: [Text]) -> Text {
 test "a term with antisymmetric tensors is the sum of its choices that aren't zero" (seed: u64) {
   var rng = random.new(seed)
   dimension = rng.between(7, 9)
-  var letters = List.filled_by(9, at => letter(Size(at))), epsilons = List<Epsilon>()
+  var letters = List.filled_by(9, at => fresh_name(at)), epsilons = List<Epsilon>()
   var term = "T^\{ {rng.sample(letters, letters.size).join(" ")} }"
   while not letters.is_empty() {
     own = letters.split_off(max(letters.size - rng.between(1, 3), 0))
@@ -71,7 +64,8 @@ test "a term with antisymmetric tensors is the sum of its choices that aren't ze
 
   var by_hand: List<Text> = [term]
   for Epsilon { letters: own, missing, .. } in epsilons {
-    by_hand = by_hand.flat_map(text => orders(missing).map(each => with_numbers(text, own, each)))
+    by_hand =
+      by_hand.flat_map(text => permutations(missing).map(each => with_numbers(text, own, each)))
   }
 
   declaration = "antisymmetric e_{"abcdefghi"[..dimension]}\n"
@@ -102,11 +96,9 @@ test "a product of squares is multiplied out in little memory, in any order" (se
   var rng = random.new(seed)
   var factors = List<Text>()
   for at in 0..7 {
-    primes = "'".repeat(at)
+    (a, b, c) = (fresh_name(at, "a"), fresh_name(at, "b"), fresh_name(at, "c"))
     for factor in squares[rng.below(squares.size)] {
-      factors.push(
-        factor.replace("A", "a{primes}").replace("B", "b{primes}").replace("C", "c{primes}")
-      )
+      factors.push(factor.replace("A", a).replace("B", b).replace("C", c))
     }
   }
 
@@ -125,11 +117,12 @@ test "a chain of projectors and deltas is multiplied out in little memory, in an
     names.grow_by(rng.between(1, 2), "δ")
   }
 
-  var factors = List.filled_by(names.size, at => "{names[at]}^{letter(at)}_{letter(at + 1)}")
+  var factors =
+    List.filled_by(names.size, at => "{names[at]}^{fresh_name(at)}_{fresh_name(at + 1)}")
   rng.shuffle(edit factors)
 
   // The chain is δ + n n ((1 - n·n)^20 - 1) / n·n.
-  (first, last) = (letter(0), letter(names.size))
+  (first, last) = (fresh_name(0), fresh_name(names.size))
   var expected = "δ^{first}_{last}", binomial = 1
   for power in 1..=20 {
     binomial = -binomial * (21 - power) / power

@@ -29,14 +29,14 @@ fn by_hand(edit rng: Rng, take product: List<Tensor>) -> List<Tensor>? {
 
 // Routes some of a product's indices through deltas, which makes long chains and rings of them.
 fn add_deltas(edit rng: Rng, edit product: List<Tensor>) {
-  for primes in 0..rng.below(8) {
+  for number in 0..rng.below(8) {
     if product.is_empty() { return }
 
     edit marks = product[rng.below(product.size)].marks
     if marks.is_empty() { continue }
 
     edit mark = marks[rng.below(marks.size)]
-    name = "o" + "'".repeat(primes)
+    name = samples.fresh_name(number, "o")
     added = Tensor { name: "δ", marks: [mark, Mark { is_up: not mark.is_up, name }] }
     mark.name = name
     product.push(added)

@@ -1,4 +1,4 @@
-import ./helpers { answer, mistakes }
+import ./helpers { answer, mistake_places, mistakes }
 
 test "a malformed definition is refused" {
   expect mistakes("define {each("T_ii", "T^i_i", "T_1")} = 0")
@@ -18,7 +18,7 @@ test "a definition's sum has its tensor's free indices, or is just 0" {
 
 test "a definition is checked as a sum is, and its mistake isn't repeated at its uses" {
   uses = each("", "\nx + x\ndefine y = x; y")
-  expect mistakes("define x = a\n  + (u^i u^i)" + uses).map(line => line[..4]) == ["2:6:"]
+  expect mistake_places("define x = a\n  + (u^i u^i)" + uses) == ["2:6"]
   expect mistakes("define x = 1/0" + uses) == ["1:14: can't divide by zero"]
   expect mistakes("define x = v^3" + uses, Space.new(2, false))
     == ["1:12: this term has component 3, but indices run from 1 to 2"]

@@ -18,3 +18,8 @@ pub fn mistakes(input: Str, space: Space? = none) -> List<Text> {
   _ = Worksheet.read(input, space) catch found { return found.lines(input) }
   []
 }
+
+// Returns where each mistake is, as a line and a column such as "3:14".
+pub fn mistake_places(input: Str) -> List<Text> {
+  mistakes(input).map(line => copy line.cut_text(": ").0)
+}

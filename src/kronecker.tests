@@ -1,5 +1,5 @@
 // Tests the declaration of the Kronecker delta.
-import ./helpers { answer, answers, mistakes }
+import ./helpers { answer, answers, mistake_places, mistakes }
 
 test "the declaration prints nothing, and makes its tensor symmetric wherever it's written" {
   declaration = each(`kronecker δ^i_j`, `KRONECKER \delta_μ{}^{μ'} # why`, `kRoNeCkEr delta_b^a;`)
@@ -59,5 +59,5 @@ test "the delta's name may be defined with other indices, and is then held to it
 
 test "either sign starts a sum below the declaration" {
   expect answers("kronecker δ^i_j\n{each("", "  ")}+ a\nkronecker δ^i_j\n  - b") == ["a", "-b"]
-  expect mistakes("kronecker δ\n  + A_ii").map(line => line[..4]) == ["1:11", "2:5:"]
+  expect mistake_places("kronecker δ\n  + A_ii") == ["1:11", "2:5"]
 }

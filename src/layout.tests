@@ -1,6 +1,6 @@
 // Tests which lines make up one sum.
 import random { Rng }
-import ./helpers { answer, answers, mistakes }
+import ./helpers { answer, answers, mistake_places, mistakes }
 import ./samples
 
 const needs_indent =
@@ -74,7 +74,7 @@ test "indentation is compared with the line on which the sum began" {
 }
 
 test "a mistake in the notation is the only one that's reported for its sum" {
-  expect mistakes("1/0\n  + b\n  # why\n  + 1/0\n1/0").map(line => line[..4]) == ["1:3:", "5:3:"]
+  expect mistake_places("1/0\n  + b\n  # why\n  + 1/0\n1/0") == ["1:3", "5:3"]
   expect mistakes("a\n  + F_\{i;j}\n  + b\n  + c")
     == ["2:9: expected an index or '}', but found ';'"]
 }
@@ -83,7 +83,7 @@ test "the statements around a mistake are still checked" {
   above = each("1/0;", "1/0; symmetric g_ij # why", "symmetric g", "1/0\n")
   found = mistakes("{above}\n{each("+", "  +", "  -")} A_ii")
   expect found.size == 2 and found[1].contains("more than once")
-  expect mistakes("A_ii\n+ b\n+ c\n  + d").map(line => line[..4]) == ["1:1:", "2:1:", "3:1:"]
+  expect mistake_places("A_ii\n+ b\n+ c\n  + d") == ["1:1", "2:1", "3:1"]
 }
 
 test "a sign that runs into a declaration ends its sum, but one that runs into 'define' doesn't" {

@@ -74,18 +74,11 @@ test "a term whose factors all look alike has one standard form" (seed: u64) {
   expect_disguises_to_match(edit rng, product, [], supply)
 }
 
-fn permutations(names: [Text]) -> List<List<Text>> {
-  if names.is_empty() { return [[]] }
-  names.flat_map(first => {
-    permutations(names.filter(name => name != first)).map(rest => rest + [first])
-  })
-}
-
 // Tries every renaming, and looks for two that give one product with opposite signs.
 fn equals_its_negative(product: [Tensor]) -> Bool {
   summed = samples.summed_names(product)
   var signs = Map<List<Tensor>, Int>()
-  for names in permutations(summed) {
+  for names in samples.permutations(summed) {
     var form = samples.renamed(product, summed, names), sign = 1
     for edit tensor in form { sign *= samples.sort_marks(edit tensor) }
     if signs.get_or_insert(form.sorted(), sign) == -sign { return true }

@@ -1,5 +1,6 @@
 import random
 import ./helpers { answer }
+import ./samples
 
 const declared = `symmetric S_abcdefghij; antisymmetric e_ijk; antisymmetric F_ij`
 
@@ -54,9 +55,9 @@ test "a tie that's left after the first choice is searched too" {
   expect rings_around_a_hub([2, 4, 4]) != rings_around_a_hub([2, 3, 5])
 }
 
-fn index_name(number: Int) -> Text { "{Char(u8(97 + number % 26))}" + "'".repeat(number / 26) }
-
-fn index_names(numbers: [Int]) -> Text { numbers.map(index_name).join(" ") }
+fn index_names(numbers: [Int]) -> Text {
+  numbers.map(number => samples.fresh_name(number, "abcdefghijklmnopqrstuvwxyz")).join(" ")
+}
 
 // T's 0 to 15 make the complement of the Shrikhande graph, and 16 to 31 that of the 4 by 4 rook's
 // graph. Every T looks the same in both, even once one of them has been put first.
@@ -78,7 +79,7 @@ test "factors that can trade places after one choice aren't assumed to after ano
   var factors = all.map(vertex => {
     leaving = index_names(numbers.filter(number => links[number - all.size].0 == vertex))
     arriving = index_names(numbers.filter(number => links[number - all.size].1 == vertex))
-    "T^\{{leaving}}_\{{arriving} {index_name(vertex)}}"
+    "T^\{{leaving}}_\{{arriving} {index_names([vertex])}}"
   })
 
   hub = "S^\{{index_names(all)}}"

@@ -189,3 +189,17 @@ pub fn sort_marks(edit tensor: Tensor) -> Int {
 
   sign
 }
+
+// Lists every order of some different names.
+pub fn permutations(names: [Text]) -> List<List<Text>> {
+  if names.is_empty() { return [[]] }
+  names.flat_map(first => {
+    permutations(names.filter(name => name != first)).map(rest => rest + [first])
+  })
+}
+
+// Returns a different index name for each number. It goes through the letters, and then again with
+// one more prime each time.
+pub fn fresh_name(number: Int, letters: Str = "q") -> Text {
+  "{Char(letters[number % letters.size])}" + "'".repeat(number / letters.size)
+}

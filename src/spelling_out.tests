@@ -1,4 +1,5 @@
 import ./helpers { answers, mistakes }
+import ./samples { fresh_name }
 
 const plane = Space { first: 1, last: 2 }
 
@@ -74,7 +75,7 @@ test "an antisymmetric tensor with a component number is spelled out beside trac
 }
 
 test "a small piece that's zero spares the others" {
-  chain = List.filled_by(40, at => "M^i{"'".repeat(at)}_i{"'".repeat((at + 1) % 40)}").join(" ")
+  chain = List.filled_by(40, at => "M^{fresh_name(at)}_{fresh_name((at + 1) % 40)}").join(" ")
   expect answers("antisymmetric e_ijk; {chain} e_abc u^a v^b w^c", plane)[1] == `  = 0`
 }
 
