@@ -67,10 +67,3 @@ test "a definition also covers the uses that declared swaps reach" {
   expect answers("{defined}; antisymmetric T_ijk in i k")
     == [`u_a v_b w^c`, `-u_a v_b w^c`, `T_a^c_b`]
 }
-
-test "a definition goes on over lines as a sum does" {
-  expect answer(each("define x = -a +\nb", " define x =\n  - a\n# why\n  + b") + "\nx") == "-a + b"
-  expect answers("define x = a\n\n- x") == ["-a"]
-  expect mistakes("define x = a\n{each("+", "-")} b")[0].contains("indent")
-  expect mistakes("define x =\n  a") == ["1:11: expected a sum, but found the end of the line"]
-}

@@ -73,6 +73,21 @@ test "indentation is compared with the line on which the sum began" {
   expect answers("a\n  + b; c\n  - d\n   - e") == ["a + b", "c", "-d - e"]
 }
 
+test "a bracket goes on over lines as a sum does" {
+  expect answer(each("x (-a +\n\nb)", "x (\n - a\n # why\n + b)", "0 +\n    x (-a\n + b)"))
+    == "-a x + b x"
+  expect mistakes(each("x (a\n  b)", "x (a\n- b)", "x (a\n\n  - b)", "x (a\n  )"))[0]
+    == "1:3: this bracket is never closed"
+  expect mistakes("x (1/0\n  + b)\nc") == ["1:6: can't divide by zero"]
+}
+
+test "a definition goes on over lines as a sum does" {
+  expect answer(each("define x = -a +\nb", " define x =\n  - a\n# why\n  + b") + "\nx") == "-a + b"
+  expect answers("define x = a\n\n- x") == ["-a"]
+  expect mistakes("define x = a\n{each("+", "-")} b")[0].contains("indent")
+  expect mistakes("define x =\n  a") == ["1:11: expected a sum, but found the end of the line"]
+}
+
 test "a mistake in the notation is the only one that's reported for its sum" {
   expect mistake_places("1/0\n  + b\n  # why\n  + 1/0\n1/0") == ["1:3", "5:3"]
   expect mistakes("a\n  + F_\{i;j}\n  + b\n  + c")

@@ -1,4 +1,4 @@
-import ./helpers { answers, mistakes }
+import ./helpers { answer, answers, mistakes }
 import ./printing
 
 fn reread(text: Str) -> List<Text> {
@@ -83,6 +83,31 @@ test "indices need braces just if there are several, and more follow" {
   is_refused = count > 1 and not has_braces and following.contains("k")
   expect parse(tensor).mistakes.map(mistake => mistake.message)
     == if is_refused { [needs_braces] } else { [] }
+}
+
+test "a bracket stands wherever a tensor can" {
+  expect answer(each(`2*(a+b)*c`, `2 c * ( a + b )`, `(2)(a + b)c`, `(-c)(-2)(+a + b)`))
+    == `2 a c + 2 b c`
+}
+
+test "a bracket takes no index or power" {
+  expect mistakes("(a + b)" + each(`^2`, `_i`, `^{ij}`, `{}^i`))
+    == ["1:8: a bracket can't have an index or a power"]
+  expect mistakes("(a + b)" + each(`'`, `2`, `/2`, ` ^2`)).size == 1
+}
+
+test "an empty or unmatched bracket is refused" {
+  expect mistakes(each(`a ()`, `a ( )`)) == ["1:3: this bracket is empty"]
+  expect mistakes(each(`a (`, `a (b + (c)`, `a (b; c)`)) == ["1:3: this bracket is never closed"]
+  expect mistakes(each(`(a))`, `a b)`, `   )`)) == ["1:4: this bracket was never opened"]
+  expect mistakes(`(a + )`) == ["1:6: expected a number or a tensor, but found ')'"]
+}
+
+test "brackets nest up to 100 deep" {
+  expect answer("{"(".repeat(100)}a{")".repeat(100)} {"(1)".repeat(200)}") == "a"
+  depth = each(101, 100_000)
+  expect mistakes("{"(".repeat(depth)}a{")".repeat(depth)}")
+    == ["1:101: brackets can't be nested more than 100 deep"]
 }
 
 test "each line's mistake is found" {

@@ -99,3 +99,10 @@ test "the largest dimension and component don't overflow" {
   largest = Int.max_value()
   expect answers("v^({largest})", Space.new(largest, false))[1] == "  = v^({largest})"
 }
+
+test "a sum with brackets is spelled out, even if one of them cancels" {
+  expect answers(`(u^i u_i) u^i; (u^i - u^i) x; u^i + (x - x) v^i`, Space.new(1, false))
+    == [`u^i u^j u_j`, `  i=1: u^1 u^1 u_1`, `0`, `u^i`, `  i=1: u^1`]
+  expect mistakes(`x (y + (v^3))`, Space.new(2, false))
+    == ["1:9: this term has component 3, but indices run from 1 to 2"]
+}

@@ -1,4 +1,5 @@
 import scan
+import ./helpers { answers, mistakes }
 import ./printing
 import ./terms { Term }
 
@@ -60,4 +61,22 @@ test "coefficients are whole numbers, decimals or fractions" {
   expect coefficient("1/x") fails Mistake { offset: 2, .. }
   expect coefficient("1/0") fails Mistake { offset: 2, message: "can't divide by zero" }
   expect coefficient(each("1e3", "1.5e-3", "1.", "1.2.3")) fails Mistake { offset: 0, .. }
+}
+
+test "a bracket straight after a tensor is refused" {
+  tensor = each(`φ`, `x2`, `x'`, `v^i`, `v^{i}`, `v^i{}`, `v^1`, `v^(12)`, `v^i(12)`, `T_ij`)
+  bracket = each(`(x)`, `(2 x)`, `(1/2)`, `(1 + x)`, `((1))`)
+  expect mistakes(tensor + bracket) == [
+    "1:{tensor.char_count() + 1}: a tensor takes no arguments, so put a space before this bracket "
+      + "if it's a product",
+  ]
+
+  expect mistakes("{tensor} {bracket}") == []
+  expect mistakes(each(`m φ(x)`, `φ(12)`, `v^{i}(12)`))[0].contains("space")
+}
+
+test "a component's number is still in parentheses" {
+  expect answers(`v^(12); v^i(12); v^{i (12)}; v^i (12)`)
+    == [`v^(12)`, `v^{i(12)}`, `v^{i(12)}`, `12 v^i`]
+  expect mistakes(`T_{i(jk)}`) == ["1:6: expected a component's number, but found 'j'"]
 }
