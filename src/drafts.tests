@@ -37,6 +37,16 @@ test "two definitions can't cover the same use" {
   expect mistakes(both + each("symmetric F_ij", "antisymmetric F_ij")) == [twice]
 }
 
+test "no definition may cover the delta" {
+  covers = "δ is the kronecker delta, so it can't be defined with one index up and one down"
+  expect mistakes("define δ_j^i = u^i v_j\nkronecker δ^i_j\na\n") == ["1:1: {covers}"]
+
+  definition = "define δ^a_b = " + each(`0`, `δ_b^a`, `u^a`, `P^a_b; define P^i_j = δ^i_j`)
+  expect mistakes("kronecker δ^i_j\n{definition}\nδ^i_j v^j") == ["2:1: {covers}"]
+  expect mistakes("kronecker δ^i_j\ndefine δ^i_j = 0\ndefine δ_j^i = 0")
+    == ["2:1: {covers}", "3:1: {covers}"]
+}
+
 test "a definition can't lead back to itself" {
   expect mistakes("define v_i = g_\{ij} v^j\ndefine v^i = g^\{ij} v_j\na\n") == [
     "1:1: the definition of v leads back to itself",

@@ -67,6 +67,11 @@ test "either sign starts a sum at the top, or after a blank line, a semicolon or
   expect answers(input) == ["a", "-a", "b", "-b", "-2 c"]
 }
 
+test "either sign starts a sum below a kronecker declaration" {
+  expect answers("kronecker δ^i_j\n{each("", "  ")}+ a\nkronecker δ^i_j\n  - b") == ["a", "-b"]
+  expect mistake_places("kronecker δ\n  + A_ii") == ["1:11", "2:5"]
+}
+
 test "indentation is compared with the line on which the sum began" {
   expect answers("a; b\n + c") == ["a", "b + c"]
   expect answers("a +\n    b\n + c") == ["a + b + c"]

@@ -110,6 +110,21 @@ test "brackets nest up to 100 deep" {
     == ["1:101: brackets can't be nested more than 100 deep"]
 }
 
+test "a malformed declaration of the delta is a mistake that says 'kronecker'" {
+  expect mistakes("kronecker δ_\{ij}\na\n") == [
+    "1:11: in a kronecker declaration, write the tensor with two different letters, one up and one "
+      + "down, as in δ^i_j",
+  ]
+
+  wrong_indices = [`δ`, `δ^i`, `δ^ij`, `δ^i_i`, `δ^1_j`, `δ^i_2`, `δ^i_jk`, `δ^{ij}_{kl}`]
+  unreadable = ["", `2`, `^i_j`, `δ^i_`, `δ^{i_j`, `δ^ij_k`, `δx^i_j`, `(δ^i_j)`, `define^i_j`]
+  too_long = [`δ^i_j in i j`, `δ^i_j E^k_l`, `δ^i_j = 1`, `δ^i_j +`]
+  for form in wrong_indices[..] + unreadable[..] + too_long[..] {
+    found = mistakes("KRONECKER {form}\na")
+    expect found.size == 1 and found[0].starts_with("1:") and found[0].contains("kronecker")
+  }
+}
+
 test "each line's mistake is found" {
   expect parse("a +\n[b + c]\nd\ne / 2\nf * 2\ng -").mistakes == [
     Mistake { offset: 4, message: "expected a number or a tensor, but found '['" },

@@ -1,5 +1,6 @@
 import random { Rng }
 import ./fractions { Fraction }
+import ./helpers { answers }
 import ./parser
 import ./terms { Height }
 
@@ -34,6 +35,10 @@ test "Latin letters that spell a Greek one are kept apart beside Greek letters t
   expect tensor_text([named(:up, 'α'), named(:up, 'p'), named(:up, 'i')]) == "T^\{α p i}"
   expect tensor_text([named(:up, 'm'), named(:up, 'u'), named(:up, 'ν')]) == "T^\{m u ν}"
   expect tensor_text([named(:up, 'α'), named(:up, 'i'), named(:up, 'p')]) == "T^\{αip}"
+}
+
+test "Latin indices that would spell several Greek names are printed with spaces" {
+  expect answers(`T_{m u r h o}; T^{α n u p i'}`) == [`T_{m u r h o}`, `T^{α n u p i'}`]
 }
 
 // Each word stands for one index for each of its letters. Most of them spell a Greek letter.

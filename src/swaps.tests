@@ -38,3 +38,8 @@ test "a definition isn't blamed for a mistake in one that it draws on" {
   found = mistakes("{faulty}\nantisymmetric F_ij; define F_ij = H_ij; define H_ij = G_ij; F_ab")
   expect found.size == 1 and found[0].starts_with("1:")
 }
+
+test "the delta's name may be defined with other indices, and is then held to its symmetry" {
+  expect answer(`kronecker δ^i_j; define δ_ij = u_i u_j; define δ = 2; δ δ_ab`) == `2 u_a u_b`
+  expect mistakes(`kronecker δ^i_j; define δ_ij = u_i v_j`)[0].contains("isn't symmetric")
+}

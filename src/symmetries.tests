@@ -82,3 +82,29 @@ test "a declaration is accepted only if its spacing shows one group" {
   input = "symmetric T_\{{letters.join(" ")}} in {chosen}"
   expect mistakes(input).is_empty() == (spaces == 0 or spaces == count - 1)
 }
+
+test "a kronecker declaration prints nothing, and makes its tensor symmetric from anywhere" {
+  declaration = each(`kronecker δ^i_j`, `KRONECKER \delta_μ{}^{μ'} # why`, `kRoNeCkEr delta_b^a;`)
+  sums = "δ_k^i + δ^i_k\nδ_ji\n"
+  input = each("{declaration}\n{sums}", sums + declaration, "{declaration}\n{sums}{declaration}")
+  expect answers(input) == [`2 δ^i_k`, `δ_{ij}`]
+}
+
+test "only one name is the delta" {
+  second = "δ is already the kronecker delta, and only one name can be"
+  expect mistakes("kronecker δ^i_j\nkronecker E^i_j\na\n") == ["2:1: {second}"]
+  expect mistakes("kronecker δ^i_j\nkronecker Δ^i_j\nkronecker δ^a_b\nkronecker Δ^i_j")
+    == ["2:1: {second}", "4:1: {second}"]
+}
+
+test "the delta can't be antisymmetric too" {
+  input = each("kronecker δ^i_j\nantisymmetric δ_\{ij}\na\n", "antisymmetric δ_ij\nkronecker δ^i_j")
+
+  expect mistakes(input) == [
+    "2:1: an index of δ is now declared both symmetric and antisymmetric, which only a zero tensor "
+      + "can be",
+  ]
+
+  expect mistakes("{input}\nkronecker E^i_j")[1].contains("δ is already the kronecker delta")
+  expect mistakes(`kronecker δ^i_j; symmetric δ_ij; antisymmetric δ^{ij}_{kl} in k l`) == []
+}
