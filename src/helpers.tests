@@ -1,4 +1,5 @@
 // Runs an input through the whole program, apart from its files and streams.
+import tasks
 import ./spaces { Space }
 import ./worksheet { Worksheet }
 
@@ -22,4 +23,9 @@ pub fn mistakes(input: Str, space: Space? = none) -> List<Text> {
 // Returns where each mistake is, as a line and a column such as "3:14".
 pub fn mistake_places(input: Str) -> List<Text> {
   mistakes(input).map(line => copy line.cut_text(": ").0)
+}
+
+// The test fails if the answer takes more memory than this.
+pub fn answer_within(kilobytes: Int, input: Str) -> Text {
+  tasks.isolated(limits: tasks.Limits { memory: kilobytes * 1024 }, () => answer(input))
 }

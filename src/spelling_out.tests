@@ -1,5 +1,6 @@
-import ./helpers { answers, mistakes }
-import ./samples { fresh_name }
+import random { Rng }
+import ./helpers { answer, answers, mistakes }
+import ./samples { fresh_name, permutations }
 
 const plane = Space { first: 1, last: 2 }
 
@@ -105,4 +106,72 @@ test "a sum with brackets is spelled out, even if one of them cancels" {
     == [`u^i u^j u_j`, `  i=1: u^1 u^1 u_1`, `0`, `u^i`, `  i=1: u^1`]
   expect mistakes(`x (y + (v^3))`, Space.new(2, false))
     == ["1:9: this term has component 3, but indices run from 1 to 2"]
+}
+
+// Returns the one component of a sum that has no free indices.
+fn spelled_out(input: Str, dimension: Int) -> Text {
+  lines = answers(input, Space.new(dimension, from_zero: false))
+  lines[lines.size - 1].trim_prefix("  = ")
+}
+
+// This test and the next draw terms that have a short answer and a vast number of choices, so they
+// only finish in time if most of those are skipped.
+test "pieces that share no letter are spelled out as the product of their answers" (seed: u64) {
+  var rng = random.new(seed)
+  declarations = samples.declarations_for(has_deltas: true)
+  supply = samples.random_supply(edit rng, [1, 2], has_deltas: rng.chance(0.5))
+  var pieces = List<Text>()
+  for _ in 0..2 {
+    pieces.push("1" + samples.product_text(edit rng, supply.random_product(edit rng, [], 2)))
+  }
+
+  pieces.grow_by(rng.between(0, 8), `u^i u_i`)
+  pieces.grow_by(rng.between(20, 30), `δ^i_i`)
+  rng.shuffle(edit pieces)
+
+  written = pieces.map(piece => "({piece})").join("")
+  one_by_one = pieces.map(piece => "({spelled_out(declarations + piece, 2)})").join("")
+  expect spelled_out(declarations + written, 2) == answer(declarations + one_by_one)
+}
+
+// An antisymmetric tensor with a number in all but a few slots. Its letters can only take the
+// numbers that are missing, and the model writes out each order of those.
+data Epsilon { slots: List<Text>, letters: List<Text>, missing: List<Text> }
+
+fn random_epsilon(edit rng: Rng, dimension: Int, take letters: List<Text>) -> Epsilon {
+  var slots = List.filled_by(dimension, at => "{at + 1}")
+  rng.shuffle(edit slots)
+  missing = slots.split_off(dimension - letters.size)
+  slots.extend(letters)
+  rng.shuffle(edit slots)
+  Epsilon { slots, letters, missing }
+}
+
+// Puts a number in for each letter, which is a word of the text.
+fn with_numbers(text: Str, letters: [Text], numbers: [Text]) -> Text {
+  text.words()
+    .map(word => if letters.find(word) is some(at) { numbers[at] } else { copy word })
+    .join(" ")
+}
+
+test "a term with antisymmetric tensors is the sum of its choices that aren't zero" (seed: u64) {
+  var rng = random.new(seed)
+  dimension = rng.between(7, 9)
+  var letters = List.filled_by(9, at => fresh_name(at)), epsilons = List<Epsilon>()
+  var term = "T^\{ {rng.sample(letters, letters.size).join(" ")} }"
+  while not letters.is_empty() {
+    own = letters.split_off(max(letters.size - rng.between(1, 3), 0))
+    epsilons.push(random_epsilon(edit rng, dimension, own))
+  }
+
+  for epsilon in epsilons { term.add(" e_\{ {epsilon.slots.join(" ")} }") }
+
+  var by_hand: List<Text> = [term]
+  for Epsilon { letters: own, missing, .. } in epsilons {
+    by_hand =
+      by_hand.flat_map(text => permutations(missing).map(each => with_numbers(text, own, each)))
+  }
+
+  declaration = "antisymmetric e_{"abcdefghi"[..dimension]}\n"
+  expect spelled_out(declaration + term, dimension) == answer(declaration + by_hand.join(" + "))
 }

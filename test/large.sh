@@ -163,7 +163,7 @@ generate '
 ' > in
 expect_equal 'sixty projectors with deltas between, out of order' 61 "$(count_terms 10)"
 
-# Products of long sums. src/costs.tests holds smaller ones to a limit on memory.
+# Products of long sums. src/flattening.tests holds smaller ones to a limit on memory.
 generate 'printf "define f = "; for (n = 0; n < 10; n++) printf "(1+x+y+z+t)"; print "; f f"' > in
 expect_equal 'the square of a definition with 1,001 terms' 10626 "$(count_terms)"
 
