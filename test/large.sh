@@ -17,6 +17,15 @@ expect_equal() {
   [ "$2" = "$3" ] || { echo "$1: expected '$2', but got '$3'"; exit 1; }
 }
 
+# Prints the answers to the file in. It gives up after a minute, or after $1 seconds.
+tidy() { timeout "${1:-60}" "$PROGRAM" in; }
+
+# Prints the last component in dimension $1. It gives up after $2 seconds.
+spell_out() { timeout "$2" "$PROGRAM" --dimension "$1" in | tail -n 1; }
+
+# Prints the number of terms on each line that it reads.
+count_terms() { awk '{ print gsub(/ [-+] /, "") + 1 }'; }
+
 generate '
   print "antisymmetric F_ij"
   for (n = 0; n < 50000; n++) printf "+ 1/3 F_ab u^a v^b - 1/6 v^c F_cd u^d "
@@ -32,7 +41,7 @@ generate '
   print "z"
   for (n = 1; n < 100000; n++) print "# a comment\n  + z"
 ' > in
-timeout 60 "$PROGRAM" in > out
+tidy > out
 expect_equal 'a sum of 100,000 lines, after 200,000 sums' '100000 z' "$(tail -n 1 out)"
 
 # A short coefficient of any form is quick to add to a long total. Each sum starts with a fraction
@@ -47,7 +56,7 @@ for form in '%d' '0.%d' '%d/7' '1/%d'; do
       for (n = 1; n <= 50000; n++) printf " %s '"$form"' x", sign, n
     }
   ' > in
-  expect_equal "100,000 terms of the form $form, in a minute" x "$(timeout 60 "$PROGRAM" in)"
+  expect_equal "100,000 terms of the form $form, in a minute" x "$(tidy)"
 done
 
 generate '
@@ -66,45 +75,43 @@ expect_equal '100 interchangeable factors' 0 "$("$PROGRAM" in)"
 
 # Each of the 7! orders of the indices adds 1.
 echo 'antisymmetric e_abcdefg; e^abcdefg e_abcdefg' | "$PROGRAM" --dimension 7 > out
-expect_equal '823,543 products' '  = 5040 e^{1234567} e_{1234567}' "$(tail -n 1 out)"
+expect_equal 'the square of an epsilon with seven indices' '  = 5040 e^{1234567} e_{1234567}' \
+  "$(tail -n 1 out)"
 
 echo 'A^i_j B^j_k' | "$PROGRAM" --dimension 50 > out
 expect_equal 'a product of 50 by 50 matrices' 2501 "$(grep -c '' out)"
 
 # Brackets and definitions. Each of these takes a few seconds at most.
-count_terms() { timeout "${1:-60}" "$PROGRAM" in | awk '{ print gsub(/ [-+] /, "") + 1 }'; }
-
 generate 'for (n = 0; n < 30; n++) printf "(a + b)"' > in
-expect_equal 'thirty copies of (a + b)' 31 "$(count_terms)"
+expect_equal 'thirty copies of (a + b)' 31 "$(tidy | count_terms)"
 
 generate 'print "define s = u^i v_i + T^i_i"; for (n = 0; n < 30; n++) printf "s "' > in
-expect_equal 'thirty uses of a definition with private pairs' 31 "$(count_terms)"
+expect_equal 'thirty uses of a definition with private pairs' 31 "$(tidy | count_terms)"
 
 # In the order that they're written, the first thirty of these would make 2^30 terms.
 generate '
   for (n = 0; n < 30; n++) printf "(u^%s + v^%s)", name(n), name(n)
   for (n = 0; n < 30; n++) printf "(x w_%s + y w_%s)", name(n), name(n)
 ' > in
-expect_equal 'sixty brackets that are summed in distant pairs' 961 "$(count_terms)"
+expect_equal 'sixty brackets that are summed in distant pairs' 961 "$(tidy | count_terms)"
 
 generate 'for (n = 0; n < 100000; n++) printf "(x)"' > in
-expect_equal '100,000 brackets in one term' 1 "$(count_terms)"
+expect_equal '100,000 brackets in one term' 1 "$(tidy | count_terms)"
 
 generate '
   print "antisymmetric F_ij; define F_ij = k_i A_j - k_j A_i;"
   for (n = 0; n < 25000; n++) printf "+ 1/3 F_ab u^a v^b - 1/6 v^c F_cd u^d "
 ' > in
-expect_equal '50,000 uses' '-12500 A_i k_j u^i v^j + 12500 A_i k_j u^j v^i' \
-  "$(timeout 60 "$PROGRAM" in)"
+expect_equal '50,000 uses' '-12500 A_i k_j u^i v^j + 12500 A_i k_j u^j v^i' "$(tidy)"
 
 generate '
   for (n = 100000; n > 0; n--) printf "define x%d = x%d + 1\n", n, n - 1
   print "x100000"
 ' > in
-expect_equal 'a chain of 100,000 definitions' '100000 + x0' "$(timeout 60 "$PROGRAM" in)"
+expect_equal 'a chain of 100,000 definitions' '100000 + x0' "$(tidy)"
 
 echo 'define x0 = x100000' >> in
-expect_equal 'a circle of them' 100001 "$(timeout 60 "$PROGRAM" in 2>&1 | grep -c itself)"
+expect_equal 'a circle of them' 100001 "$(tidy 2>&1 | grep -c itself)"
 
 # Kronecker deltas. Each of these takes a few seconds at most.
 generate '
@@ -112,39 +119,36 @@ generate '
   for (n = 0; n < 5000; n++) printf "E^%s_%s ", name(n * 7 % 5000), name(n * 7 % 5000 + 1)
   print "v^" name(5000)
 ' > in
-expect_equal 'a chain of 5,000 deltas, out of order' 'v^a' "$(timeout 60 "$PROGRAM" in)"
+expect_equal 'a chain of 5,000 deltas, out of order' 'v^a' "$(tidy)"
 
 generate 'print "kronecker E^i_j"; for (n = 0; n < 100000; n++) printf "E^1_1 "' > in
-expect_equal '100,000 deltas with numbers in one term' 1 "$(timeout 60 "$PROGRAM" in)"
+expect_equal '100,000 deltas with numbers in one term' 1 "$(tidy)"
 
 generate '
   print "kronecker E^i_j"
   for (n = 0; n < 50000; n++) printf "+ 1/3 E^i_a E^a_b v^b - 1/6 v^c E_c^i "
 ' > in
-expect_equal '100,000 terms with deltas' '25000/3 v^i' "$(timeout 60 "$PROGRAM" in)"
+expect_equal '100,000 terms with deltas' '25000/3 v^i' "$(tidy)"
 
 # Unless the deltas are taken out after each one, these would make 2^30 terms.
 generate '
   print "kronecker E^i_j; define P^i_j = E^i_j - n^i n_j"
   for (n = 0; n < 30; n++) printf "P^%s_%s ", name(n), name(n + 1)
 ' > in
-expect_equal 'a product of thirty projectors' 31 "$(count_terms)"
+expect_equal 'a product of thirty projectors' 31 "$(tidy | count_terms)"
 
 # Short answers that are spelled out from very many choices of numbers.
-spell_out() { timeout "$2" "$PROGRAM" --dimension "$1" in | tail -n 1; }
-count_spelled() { spell_out "$@" | awk '{ print gsub(/ [-+] /, "") + 1 }'; }
-
 echo 'antisymmetric ε_{abcde}; ε_{abcde} ε^{ijklm} A^a_i A^b_j A^c_k A^d_l A^e_m' > in
-expect_equal 'a 5 by 5 determinant' 120 "$(count_spelled 5 10)"
+expect_equal 'a 5 by 5 determinant' 120 "$(spell_out 5 10 | count_terms)"
 
 echo 'antisymmetric ε_{abcdef}; ε_{abcdef} ε^{ijklmn} A^a_i A^b_j A^c_k A^d_l A^e_m A^f_n' > in
-expect_equal 'a 6 by 6 determinant' 720 "$(count_spelled 6 60)"
+expect_equal 'a 6 by 6 determinant' 720 "$(spell_out 6 60 | count_terms)"
 
 echo 'kronecker δ^i_j; δ^a_a δ^b_b δ^c_c δ^d_d δ^e_e δ^f_f δ^g_g δ^h_h' > in
 expect_equal 'eight traces' '  = 100000000' "$(spell_out 10 10)"
 
 generate 'for (n = 0; n < 14; n++) printf "(u^i u_i)"' > in
-expect_equal 'fourteen copies of (u^i u_i)' 120 "$(count_spelled 3 10)"
+expect_equal 'fourteen copies of (u^i u_i)' 120 "$(spell_out 3 10 | count_terms)"
 
 # The order of the factors mustn't decide the time.
 generate '
@@ -152,7 +156,7 @@ generate '
   for (n = 0; n < 32; n += 2) printf "g_{%s %s} p^%s ", name(n), name(n + 1), name(n)
   for (n = 1; n < 32; n += 2) printf "p^%s ", name(n)
 ' > in
-expect_equal 'sixteen squares, with their second vectors last' 153 "$(count_terms 10)"
+expect_equal 'sixteen squares, with their second vectors last' 153 "$(tidy 10 | count_terms)"
 
 generate '
   print "kronecker E^i_j; define P^i_j = E^i_j - n^i n_j"
@@ -161,11 +165,11 @@ generate '
     printf "P^%s_%s E^%s_%s ", name(n), name(n + 1), name(n + 1), name(n + 2)
   }
 ' > in
-expect_equal 'sixty projectors with deltas between, out of order' 61 "$(count_terms 10)"
+expect_equal 'sixty projectors with deltas between, out of order' 61 "$(tidy 10 | count_terms)"
 
 # Products of long sums. src/flattening.tests holds smaller ones to a limit on memory.
 generate 'printf "define f = "; for (n = 0; n < 10; n++) printf "(1+x+y+z+t)"; print "; f f"' > in
-expect_equal 'the square of a definition with 1,001 terms' 10626 "$(count_terms)"
+expect_equal 'the square of a definition with 1,001 terms' 10626 "$(tidy | count_terms)"
 
 # Each of the numbers below 720 picks one order of the lower indices.
 generate '
@@ -181,4 +185,4 @@ generate '
   }
   print "; D^{abcdef}_{ijklmn} D^{ijklmn}_{abcdef}"
 ' > in
-expect_equal 'the generalized delta, summed with itself' 6 "$(count_terms)"
+expect_equal 'the generalized delta, summed with itself' 6 "$(tidy | count_terms)"
